@@ -61,6 +61,7 @@ pub fn Tree.loads(self, shoes: [Shoe]) -> List<Int> {
     spec before = loads
     var next = shoe.fork
     while next is some(branch) {
+      decreases (next else -1) + 1
       invariant every b in 0..@forks.size {
         loads[b] + weight_on(self, b, Shoe { ..shoe, fork: next })
           == before[b] + weight_on(self, b, shoe)
