@@ -95,6 +95,10 @@ pub fn cascade(tree: Tree, start: [Shoe]) -> List<Spill> {
   }
 
   claim only_fell(tree, start, shoes_after(start, result, result.size))
+  claim every step in result {
+    only_fell(tree, step.shoes, shoes_after(start, result, result.size))
+  }
+
   claim is_at_rest(tree, shoes_after(start, result, result.size))
 
   var spills = List<Spill>()

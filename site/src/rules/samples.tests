@@ -2,13 +2,14 @@
 //
 //     lane  -2     -1     0     1
 //
-//           F2                        480, out of reach
+//           F2                        500, out of reach
 //              \
 //           E3 --- D5                 350, 330
 //                     \
 //           C2         |              240
 //              \       |        B6    220
 //                 A4 - | ------/      200
+import ./game { Game }
 import ./shoes { Child, Kind, Shoe }
 import ./tree { Fork, Tree }
 
@@ -26,9 +27,13 @@ pub fn sapling() -> Tree {
     Fork { lane: -2, height: 240, parent: a, limit: 2 },
     Fork { lane: -1, height: 330, parent: none, limit: 5 },
     Fork { lane: -2, height: 350, parent: d, limit: 3 },
-    Fork { lane: -2, height: 480, parent: d, limit: 2 },
+    Fork { lane: -2, height: 500, parent: d, limit: 2 },
   ]) else panic("the sample tree isn't upright")
 }
 
 pub fn mine(kind: Kind, fork: Size? = none) -> Shoe { Shoe { owner: Child.first, kind, fork } }
 pub fn theirs(kind: Kind, fork: Size? = none) -> Shoe { Shoe { owner: Child.second, kind, fork } }
+
+pub fn game_of(shoes: [Shoe]) -> Game {
+  Game.start(sapling(), shoes) else panic("those shoes don't start a game")
+}
