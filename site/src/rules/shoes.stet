@@ -21,6 +21,8 @@ pub data Shoe { owner: Child, kind: Kind, fork: Size? = none }
 
 pub fn Shoe.is_down(self) -> Bool { @fork is none }
 
+pub fn Shoe.matches(self, other: Shoe) -> Bool { @owner == other.owner and @kind == other.kind }
+
 // Whether two of this child's shoes that match are both on the ground.
 pub fn has_pair(shoes: [Shoe], child: Child) -> Bool {
   claim result == any later in 0..shoes.size {
