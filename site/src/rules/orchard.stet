@@ -1,0 +1,41 @@
+// The games on offer: nine trees that were picked as puzzles, and any number of wild ones.
+import ./deal { Deal }
+import ./game { Game }
+import ./search { Search }
+import ./species { Species }
+
+// The first child can be sure to win each of these in `par` throws, and in no fewer. The seeds were
+// picked for having few good openings, and cascades that are worth watching.
+pub table Puzzle | title: Str          | par: Size | deal: Deal {
+  windfall       | "Windfall"          | 2         | dealt(:apple, 1, 25)
+  blossom        | "Blossom Time"      | 2         | dealt(:cherry, 1, 53)
+  wellies        | "Wellies Too"       | 2         | dealt(:maple, 2, 49)
+  leaning        | "The Leaning Thorn" | 3         | dealt(:hawthorn, 1, 301)
+  acorns         | "Acorn Ladder"      | 3         | dealt(:oak, 1, 67)
+  bumper         | "Bumper Crop"       | 3         | dealt(:apple, 2, 654)
+  golden         | "Golden Hour"       | 3         | dealt(:maple, 2, 556)
+  thicket        | "The Thicket"       | 4         | dealt(:hawthorn, 2, 2450)
+  grandfather    | "Grandfather Oak"   | 4         | dealt(:oak, 2, 5)
+}
+
+fn dealt(species: Species, pair_count: deal.PairCount, seed: u32) -> Deal {
+  Deal { species, pair_count, seed }
+}
+
+pub fn Puzzle.next(self) -> Puzzle? { Puzzle.all.get(Int(self) + 1) }
+
+// Most deals can be won almost at once. This finds the next one that can't, by either child.
+pub fn wild_deal(number: u32) -> Deal {
+  species = Species.all[number % Species.all.size]
+  var seed = number
+  loop {
+    candidate = dealt(species, 2, seed)
+    if lasts_two_rounds(candidate.game()) { return candidate }
+    seed = seed +% 1
+  }
+}
+
+fn lasts_two_rounds(game: Game) -> Bool {
+  var search = Search()
+  not search.wins_by(game, :first, 4) and not search.wins_by(game, :second, 4)
+}

@@ -1,0 +1,19 @@
+test "each puzzle can be won in its par, and in no fewer throws" {
+  set_time_limit(120s)
+  puzzle = each(Puzzle.all)
+  var search = Search()
+  expect search.wins_by(puzzle.deal.game(), :first, 2 * puzzle.par - 1)
+  expect not search.wins_by(puzzle.deal.game(), :first, 2 * puzzle.par - 2)
+}
+
+test "nobody can force a win on a wild tree in the first two rounds" {
+  set_time_limit(120s)
+  game = wild_deal(each(0, 1, 2, 3, 4, 77, u32.max_value())).game()
+  var search = Search()
+  expect not search.wins_by(game, each(:first, :second), 4)
+}
+
+test "the puzzles follow one another, and then end" {
+  expect Puzzle.windfall.next() == Puzzle.blossom
+  expect Puzzle.grandfather.next() is none
+}
