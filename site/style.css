@@ -21,3 +21,6 @@ main {
 }
 
 .scene { display: block; width: 100%; height: 100%; overflow: visible }
+
+.child-first { --bright: #ee5a41; --deep: #a12c1b; --pale: #ffe6db }
+.child-second { --bright: #3d84e6; --deep: #1b4794; --pale: #deebff }

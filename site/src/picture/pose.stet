@@ -6,11 +6,15 @@ import ./geometry { Point }
 // How far a branch's end sinks when it bears all that it can.
 const full_sag = 7.0
 
+pub const hanging_tilt = 38.0
 const lace_length = 52.0
 const blanket_y: F64 = geometry.ground + 66.0
 
+// Shoes are drawn a little smaller on a blanket, so that seven fit.
+pub const blanket_scale = 0.86
+
 // Where a shoe is, and how many degrees its toe points down.
-pub data Spot { at: Point, tilt: F64 = 0.0, hangs_from: Size? = none }
+pub data Spot { at: Point, tilt: F64 = 0.0, scale: F64 = 1.0, hangs_from: Size? = none }
 
 pub data Pose { shoes: List<Shoe>, forks: List<Point>, spots: List<Spot> }
 
@@ -32,7 +36,7 @@ fn sagging(tree: Tree, shoes: [Shoe]) -> List<Point> {
 }
 
 fn spot_of(shoes: [Shoe], number: Size, forks: [Point]) -> Spot {
-  fork = shoes[number].fork else return Spot { at: home(shoes, number) }
+  fork = shoes[number].fork else return Spot { at: home(shoes, number), scale: blanket_scale }
 
   // Shoes that share a fork fan out, and take turns to hang lower.
   count = shoes.count(shoe => shoe.fork == fork)
@@ -40,7 +44,7 @@ fn spot_of(shoes: [Shoe], number: Size, forks: [Point]) -> Spot {
   gap = min(42.0, 104.0 / F64(count))
   right = (F64(rank) - F64(count - 1) / 2.0) * gap
   down = lace_length + if count > 2 and rank % 2 == 1 { 18.0 } else { 0.0 }
-  Spot { at: forks[fork].moved(right, down), tilt: 38.0, hangs_from: fork }
+  Spot { at: forks[fork].moved(right, down), tilt: hanging_tilt, hangs_from: fork }
 }
 
 // A shoe's own place on its blanket. The pairs are nearest the trunk.
