@@ -10,9 +10,18 @@
   --paper: #fffaf0;
 }
 
+/* On a phone, the tree is between the title and the controls. */
 main {
   --dusk: 0%;
-  height: 100dvh;
+  display: grid;
+  grid-template: "masthead" auto "stage" auto "panel" 1fr / minmax(0, 1fr);
+  min-height: 100dvh;
+  color: var(--ink);
+  background: var(--paper);
+}
+
+.stage {
+  grid-area: stage;
   overflow: clip;
   background: linear-gradient(
     color-mix(in oklab, #9fd6ee, #6c6fb0 var(--dusk)),
@@ -20,7 +29,36 @@ main {
   );
 }
 
-.scene { display: block; width: 100%; height: 100%; overflow: visible }
+.scene { display: block; width: 100%; max-height: 66dvh; overflow: visible; user-select: none }
+
+.masthead { grid-area: masthead; padding: 8px 14px; background: var(--paper) }
+.masthead h1 { margin: 0; font-size: 1.1rem; line-height: 1.1 }
+.panel { grid-area: panel; padding: 12px 14px; background: var(--paper) }
+
+/* In a wide window, the field fills it, and the title and controls are a card on the right. */
+@media (min-width: 640px) and (min-aspect-ratio: 6 / 5) {
+  main {
+    --card-width: clamp(310px, 28vw, 390px);
+    grid-template: ". masthead" auto ". panel" minmax(0, 1fr) / minmax(0, 1fr) var(--card-width);
+    height: 100dvh;
+  }
+
+  .stage { grid-area: 1 / 1 / -1 / -1; padding-right: var(--card-width) }
+  .scene { height: 100dvh; max-height: none }
+
+  .masthead, .panel { z-index: 1; margin-right: 18px; box-shadow: 0 12px 24px -8px #1d3a2a55 }
+  .masthead { margin-top: 18px; padding: 20px 20px 14px; border-radius: 20px 20px 0 0 }
+  .masthead h1 { font-size: 1.7rem }
+
+  .panel {
+    align-self: start;
+    max-height: calc(100% - 18px);
+    padding: 16px 20px 20px;
+    overflow-y: auto;
+    border-top: 2px dashed #e8dcc6;
+    border-radius: 0 0 20px 20px;
+  }
+}
 
 .child-first { --bright: #ee5a41; --deep: #a12c1b; --pale: #ffe6db }
 .child-second { --bright: #3d84e6; --deep: #1b4794; --pale: #deebff }

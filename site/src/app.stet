@@ -1,8 +1,10 @@
-import ./rules/orchard { Puzzle }
+import ./panel { Panel }
 import ./scene { Scene }
 
 view Page() {
-  live deal = Puzzle.windfall.deal
-
-  <main class="light"><Scene game={@deal.game()} species={@deal.species}/></main>
+  <main class="light">
+    <header class="masthead"><h1>"Both Shoes Up the Tree"</h1></header>
+    <div class="stage"><Scene/></div>
+    <Panel/>
+  </main>
 }

@@ -1,4 +1,5 @@
 import test_tabs { css, open_tab }
+import ./helpers { first_loads, fork, hand, headline, loads, throw }
 
 with test_tabs
 
@@ -10,4 +11,35 @@ test "every shoe is drawn with its weight, and the stuck ones leave gaps on the 
   tab = open_tab("/")
   expect tab.texts(css(".scene .weight")) == ["1", "2", "4", "2", "2", "1", "2", "4", "2", "2"]
   expect tab.count(css(".lace")) == 4 and tab.count(css(".gap")) == 4
+}
+
+test "a thrown shoe bears on every branch down to the trunk, and the turn passes" {
+  tab = open_tab("/")
+  expect loads(tab) == first_loads and headline(tab) == "Red’s throw"
+  throw(tab, "clog", 'F')
+  expect loads(tab) == "0/7 0/3 0/4 0/2 10/11 6/6 4/5 2/3 2/2"
+  expect headline(tab) == "Blue’s throw" and tab.is_visible("Round 1 of 10")
+  throw(tab, "skate", 'C')
+  expect loads(tab) == "4/7 0/3 4/4 0/2 10/11 6/6 4/5 2/3 2/2"
+  expect hand(tab) == ["flip-flop", "skate"] and tab.is_visible("Round 2 of 10")
+}
+
+test "two cascades bring down a pair, and win" {
+  tab = open_tab("/")
+  throw(tab, "clog", 'G')
+  expect loads(tab) == "0/7 0/3 0/4 0/2 6/11 4/6 0/5 2/3 0/2"
+  throw(tab, "flip-flop", 'D')
+  expect hand(tab) == ["flip-flop", "clog", "skate", "sneaker"]
+  throw(tab, "skate", 'F')
+  expect headline(tab) == "Red wins!" and hand(tab).is_empty()
+  tab.click("Start over")
+  expect loads(tab) == first_loads
+}
+
+test "a fork that's out of reach says so, and takes no shoe" {
+  tab = open_tab("/")
+  expect tab.name_of(fork('H'))
+    == "Fork H, growing from F, bears 2 of 3, holds a blue sneaker, out of reach"
+  tab.fire_event(fork('H'), "click")
+  expect loads(tab) == first_loads and headline(tab) == "Red’s throw"
 }

@@ -1,18 +1,18 @@
 // The whole picture, from the back to the front.
 import ./picture/backdrop { Backdrop }
 import ./picture/footwear { Gap, Lace, PlacedShoe }
-import ./picture/geometry
+import ./picture/geometry { Point }
 import ./picture/kids { Blanket, Kid }
 import ./picture/pose { Pose }
 import ./picture/tags { Tag }
 import ./picture/wood { Wood }
-import ./rules/game { Game }
+import ./play
 import ./rules/shoes { Child }
-import ./rules/species { Species }
+import ./words
 
-pub view Scene(game: Game, species: Species) {
-  live now = pose.at_rest(game.tree, game.shoes)
-  live loads = game.tree.loads(@now.shoes)
+pub view Scene() {
+  live now = pose.at_rest(play.game.tree, play.game.shoes)
+  live loads = play.game.tree.loads(@now.shoes)
 
   <svg
     class="scene"
@@ -21,22 +21,39 @@ pub view Scene(game: Game, species: Species) {
     aria-label="The tree"
   >
     <Backdrop lateness={0.0}/>
-    <Wood tree={game.tree} species={species} forks={@now.forks}/>
+    <Wood tree={play.game.tree} species={play.bout.site.deal().species} forks={@now.forks}/>
     for child in Child.all {
       <Blanket child={child}/>
       <Kid child={child} looks={if child == :first { :bob } else { :cap }} mood={:waiting}/>
     }
     <Shoes now={@now}/>
-    for fork, at in @now.forks key fork {
-      <Tag
-        fork={fork}
-        at={at}
-        load={@loads[fork]}
-        limit={game.tree.forks[fork].limit}
-        is_in_reach={game.can_reach(fork)}
-      />
-    }
+    for fork, at in @now.forks key fork { <Fork fork={fork} at={at} load={@loads[fork]}/> }
   </svg>
+}
+
+view Fork(fork: Size, at: Point, load: Int) {
+  live is_in_reach = play.game.can_reach(fork)
+
+  <g
+    class="fork"
+    id="fork-{fork}"
+    role="button"
+    tabindex={if @is_in_reach { 0 } else { -1 }}
+    aria-label={words.fork_label(play.game, fork)}
+    aria-disabled={not @is_in_reach or play.shoe is none}
+    on.click={play.throw_at(fork)}
+    on.keydown.enter={play.throw_at(fork)}
+    on.keydown.space.prevent={play.throw_at(fork)}
+  >
+    <rect class="target" x={at.x - 52.0} y={at.y - 36.0} width="104" height="112" rx="24"/>
+    <Tag
+      fork={fork}
+      at={at}
+      load={load}
+      limit={play.game.tree.forks[fork].limit}
+      is_in_reach={@is_in_reach}
+    />
+  </g>
 }
 
 view Shoes(now: Pose) {

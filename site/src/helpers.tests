@@ -1,0 +1,31 @@
+// Steps and readings that the page tests share. Most of them play on the first tree:
+//
+//     lane  -2    -1     0     1     2
+//
+//                       I2 (blue sneaker)
+//                      /            H3 (blue sneaker)
+//      (red sneaker) G5            /
+//                      \       F6 (red sneaker)
+//                       E11 --/
+//           D2           |          C4
+//              \         |         /
+//                 B3 --- | --- A7
+import test_tabs { BrowserTab, css, wait }
+
+pub fn fork(letter: u8) -> Text { css("#fork-{Int(letter) - Int('A')}") }
+
+pub fn pick(tab: BrowserTab, shoe: Str) { tab.click(css(".hand button span", text: shoe)) }
+
+pub fn throw(tab: BrowserTab, shoe: Str, letter: u8) {
+  pick(tab, shoe)
+  tab.click(fork(letter))
+}
+
+// Each branch's load and limit, from A to the top.
+pub fn loads(tab: BrowserTab) -> Text { tab.texts(css(".load")).join(" ") }
+
+pub const first_loads = "0/7 0/3 0/4 0/2 8/11 4/6 4/5 2/3 2/2"
+
+pub fn hand(tab: BrowserTab) -> List<Text> { tab.texts(css(".hand button span")) }
+
+pub fn headline(tab: BrowserTab) -> Text { tab.texts(css(".turn h2")).join("") }

@@ -1,0 +1,33 @@
+.panel { display: flex; flex-direction: column; gap: 14px }
+
+.turn { display: flex; align-items: baseline; justify-content: space-between; gap: 8px }
+.turn h2 { margin: 0; color: var(--deep); font-size: 1.45rem }
+.round { margin: 0; color: var(--muted-foreground); font-size: 0.85rem; white-space: nowrap }
+
+.hand { display: flex; gap: 8px }
+
+.hand button {
+  position: relative;
+  display: flex;
+  flex: 1 1 0;
+  flex-direction: column;
+  align-items: center;
+  gap: 0;
+  min-width: 0;
+  height: 84px;
+  justify-content: center;
+  padding: 4px 2px;
+  border: 2px solid #e8dcc6;
+  border-radius: var(--radius);
+  background: #fff;
+  font-size: 0.8rem;
+  white-space: nowrap;
+  transition: translate 0.15s;
+}
+
+.hand button[aria-pressed="true"] { border-color: var(--bright); background: var(--pale); translate: 0 -3px }
+.hand svg { width: 100%; height: 50px }
+.hand b { position: absolute; top: 2px; right: 7px; color: var(--deep); font-size: 1rem }
+
+.tools { display: flex; gap: 8px }
+.tools button { flex: 1 1 auto; padding-inline: 8px; white-space: nowrap }

@@ -1,0 +1,30 @@
+// One sitting at a tree. It's only the deal and the throws, from which all else is worked out.
+import ./deal { Deal }
+import ./game { Game, Throw }
+import ./orchard { Puzzle }
+
+pub type Site = puzzle(Puzzle) | wild(Deal)
+
+pub fn Site.deal(self) -> Deal {
+  match self {
+    :puzzle(puzzle) => puzzle.deal
+    :wild(deal) => deal
+  }
+}
+
+pub data Bout { site: Site = :puzzle(:windfall), throws: List<Throw> = [] }
+
+// A throw, and the game as it was just before.
+pub data Turn { game: Game, throw: Throw }
+
+// The turns so far, and the game that they lead to. It stops at any throw that isn't allowed.
+pub fn Bout.replay(self) -> (List<Turn>, Game) {
+  var turns = List<Turn>(), game = @site.deal().game()
+  for throw in @throws {
+    if not game.allows(throw) { break }
+    turns.push(Turn { game, throw })
+    game = game.after(throw)
+  }
+
+  (turns, game)
+}
