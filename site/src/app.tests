@@ -1,20 +1,18 @@
-import test_tabs { css, open_tab }
-import ./helpers { first_loads, fork, hand, headline, loads, throw }
+import test_tabs { css, wait }
+import ./helpers { first_loads, fork, hand, headline, loads, open_game, pick, throw }
 
 with test_tabs
 
-test "the first tree has a trunk and nine branches" {
-  expect open_tab("/").count(css(".bark")) == 10
-}
+test "the first tree has a trunk and nine branches" { expect open_game().count(css(".bark")) == 10 }
 
 test "every shoe is drawn with its weight, and the stuck ones leave gaps on the blankets" {
-  tab = open_tab("/")
+  tab = open_game()
   expect tab.texts(css(".scene .weight")) == ["1", "2", "4", "2", "2", "1", "2", "4", "2", "2"]
   expect tab.count(css(".lace")) == 4 and tab.count(css(".gap")) == 4
 }
 
 test "a thrown shoe bears on every branch down to the trunk, and the turn passes" {
-  tab = open_tab("/")
+  tab = open_game()
   expect loads(tab) == first_loads and headline(tab) == "Red’s throw"
   throw(tab, "clog", 'F')
   expect loads(tab) == "0/7 0/3 0/4 0/2 10/11 6/6 4/5 2/3 2/2"
@@ -25,7 +23,7 @@ test "a thrown shoe bears on every branch down to the trunk, and the turn passes
 }
 
 test "two cascades bring down a pair, and win" {
-  tab = open_tab("/")
+  tab = open_game()
   throw(tab, "clog", 'G')
   expect loads(tab) == "0/7 0/3 0/4 0/2 6/11 4/6 0/5 2/3 0/2"
   throw(tab, "flip-flop", 'D')
@@ -37,9 +35,46 @@ test "two cascades bring down a pair, and win" {
 }
 
 test "a fork that's out of reach says so, and takes no shoe" {
-  tab = open_tab("/")
+  tab = open_game()
   expect tab.name_of(fork('H'))
     == "Fork H, growing from F, bears 2 of 3, holds a blue sneaker, out of reach"
   tab.fire_event(fork('H'), "click")
+  expect loads(tab) == first_loads and headline(tab) == "Red’s throw"
+}
+
+test "a cascade is shown one spill at a time, with the loads as they are at each" {
+  tab = open_game()
+  pick(tab, "clog")
+  tab.click(fork('G'))
+  var seen: List<Text> = [loads(tab)]
+  for _ in 0..50 {
+    wait(100ms)
+    if seen.last() != loads(tab) { seen.push(loads(tab)) }
+  }
+
+  expect seen == [
+    first_loads,
+    "0/7 0/3 0/4 0/2 10/11 4/6 6/5 2/3 2/2",
+    "0/7 4/3 0/4 0/2 6/11 4/6 0/5 2/3 0/2",
+    "0/7 0/3 0/4 0/2 6/11 4/6 0/5 2/3 0/2",
+  ]
+}
+
+test "clicks do nothing while a shoe is in the air" {
+  tab = open_game()
+  tab.double_click(fork('A'))
+  wait(300ms)
+  tab.fire_event(fork('B'), "click")
+  wait(5s)
+  expect loads(tab) == "1/7 0/3 0/4 0/2 8/11 4/6 4/5 2/3 2/2"
+}
+
+test "starting over in the middle of a cascade leaves nothing of it" {
+  tab = open_game()
+  pick(tab, "clog")
+  tab.click(fork('G'))
+  wait(2s)
+  tab.click("Start over")
+  wait(5s)
   expect loads(tab) == first_loads and headline(tab) == "Red’s throw"
 }

@@ -10,7 +10,14 @@
 //           D2           |          C4
 //              \         |         /
 //                 B3 --- | --- A7
-import test_tabs { BrowserTab, css, wait }
+import test_tabs { BrowserTab, becomes_true, css, open_tab }
+
+// Every frame costs a test some time, so this asks for few.
+pub fn open_game() -> BrowserTab {
+  tab = open_tab("/")
+  tab.set_frame_rate(10)
+  tab
+}
 
 pub fn fork(letter: u8) -> Text { css("#fork-{Int(letter) - Int('A')}") }
 
@@ -19,6 +26,11 @@ pub fn pick(tab: BrowserTab, shoe: Str) { tab.click(css(".hand button span", tex
 pub fn throw(tab: BrowserTab, shoe: Str, letter: u8) {
   pick(tab, shoe)
   tab.click(fork(letter))
+  wait_for_calm(tab)
+}
+
+pub fn wait_for_calm(tab: BrowserTab) {
+  expect becomes_true(30s, () => tab.attribute(css(".scene"), "aria-busy") == "false")
 }
 
 // Each branch's load and limit, from A to the top.

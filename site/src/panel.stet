@@ -15,7 +15,10 @@ pub view Panel() {
     </div>
     if play.game.outcome == :playing { <Hand/> }
     <div class="tools">
-      <button disabled={play.turns.is_empty()} on.click={play.start_over()}>
+      <button
+        disabled={play.turns.is_empty() and play.in_the_air is none}
+        on.click={play.start_over()}
+      >
         <Icon name={icons.rotate_ccw}/>"Start over"
       </button>
     </div>
@@ -30,6 +33,7 @@ view Hand() {
         class="plain"
         aria-label="{shoe.kind.label}, weighs {shoe.kind.weight}"
         aria-pressed={play.shoe == number}
+        disabled={not play.can_act}
         on.click={play.pick(number)}
       >
         <svg viewBox="-34 -33 68 54" aria-hidden="true"><ShoeArt shoe={shoe}/></svg>

@@ -1,4 +1,6 @@
 // The game that's being played, and all that can be done to it.
+import ./picture/film
+import ./picture/pose { Pose }
 import ./rules/bout { Bout }
 import ./rules/game { Throw }
 
@@ -7,6 +9,16 @@ pub var bout = Bout {}
 live replay = @bout.replay()
 pub live turns = @replay.0
 pub live game = @replay.1
+
+// A throw joins the bout only when its cascade has been shown.
+pub var in_the_air: Throw? = none
+var frame: Pose? = none
+
+// The branches that the latest throw has dipped, which shed a few leaves.
+pub var shaken: List<Size> = []
+
+pub live now = @frame else pose.at_rest(@game.tree, @game.shoes)
+pub live can_act = @game.outcome == :playing and @in_the_air is none
 
 var picked: Size? = none
 
@@ -21,12 +33,44 @@ pub fn pick(number: Size) { @picked = number }
 pub fn throw_at(fork: Size) {
   number = @shoe else return
   throw = Throw { shoe: number, fork }
-  if not @game.allows(throw) { return }
+  if @can_act and @game.allows(throw) { @in_the_air = throw }
+}
+
+task play_out_throw {
+  restart on @in_the_air
+
+  throw = @in_the_air else return
+  @shaken = []
+  for beat in film.beats(@game, throw) {
+    if beat.motion is :dip(branch) { @shaken.push(branch) }
+    await show(beat)
+  }
+
   @bout.throws.push(throw)
+  settle()
+}
+
+fn show(beat: film.Beat) {
+  is_still = Window.matches_media("(prefers-reduced-motion: reduce)")
+  var last_frame = await Window.next_frame(), progress = 0.0
+  while progress < 1.0 {
+    @frame = if is_still { beat.to } else { beat.at(progress) }
+    time = await Window.next_frame()
+
+    // A hidden tab gets no frames, so a long gap counts as a short one.
+    progress += min(time - last_frame, 100.0) / 1000.0 / film.seconds(beat.motion)
+    last_frame = time
+  }
+}
+
+// Forgets all that belonged to the turn that was under way.
+fn settle() {
+  @in_the_air = none
+  @frame = none
   @picked = none
 }
 
 pub fn start_over() {
   @bout.throws.clear()
-  @picked = none
+  settle()
 }

@@ -1,4 +1,4 @@
-.fork { outline: none; -webkit-tap-highlight-color: transparent }
+.fork { opacity: 1; cursor: default; outline: none; -webkit-tap-highlight-color: transparent }
 .fork[aria-disabled="false"] { cursor: pointer }
 .target { fill: transparent }
 .fork:focus-visible .target { stroke: var(--ink); stroke-width: 3; stroke-dasharray: 8 5 }

@@ -33,28 +33,28 @@ pub view ShoeArt(shoe: Shoe) {
   </g>
 }
 
-// A shoe in the scene, with its weight on a tag. The tags differ in shape as well as in color.
 pub view PlacedShoe(shoe: Shoe, spot: Spot, ...g) {
-  // The tag is under a shoe that stands, and beside one that hangs.
-  lean = (spot.tilt / pose.hanging_tilt).clamp(0.0, 1.0)
+  live turn = (spot.tilt * facing(shoe.owner)).round()
 
-  <g transform="translate({spot.at.svg()})" ...>
-    <g transform="rotate({(spot.tilt * facing(shoe.owner)).round()}) scale({spot.scale})">
-      <ShoeArt shoe={shoe}/>
-    </g>
-    <g
-      class="weight child-{shoe.owner.name}"
-      transform="translate({(mix(0.0, 22.0, lean) * facing(shoe.owner)).round()} {mix(24.0, -9.0, lean).round()})"
-    >
-      <rect
-        x="-10.5"
-        y="-10.5"
-        width="21"
-        height="21"
-        rx={if shoe.owner == :first { 11 } else { 3 }}
-      />
-      <text y="6">"{shoe.kind.weight}"</text>
-    </g>
+  <g transform="translate({spot.at.svg()}) rotate({@turn}) scale({spot.scale.round_to(2)})" ...>
+    <ShoeArt shoe={shoe}/>
+  </g>
+}
+
+// This is under a shoe that stands, and beside one that hangs. Each child's has its own shape.
+pub view Weight(shoe: Shoe, spot: Spot) {
+  live lean = (spot.tilt / pose.hanging_tilt).clamp(0.0, 1.0)
+  live at = spot.at.moved(19.0 * @lean * facing(shoe.owner), mix(24.0, -9.0, @lean))
+
+  <g class="weight child-{shoe.owner.name}" transform="translate({@at.svg()})">
+    <rect
+      x="-10.5"
+      y="-10.5"
+      width="21"
+      height="21"
+      rx={if shoe.owner == :first { 11 } else { 3 }}
+    />
+    <text y="6">"{shoe.kind.weight}"</text>
   </g>
 }
 

@@ -11,3 +11,14 @@
 .fruit { fill: var(--fruit) }
 .bark { fill: var(--bark) }
 .grain { fill: none; stroke: #000; stroke-width: 2.5; stroke-linecap: round; opacity: 0.2 }
+.loose-leaf { fill: var(--light); stroke: var(--dark); stroke-width: 1.5; opacity: 0 }
+
+@media (prefers-reduced-motion: no-preference) {
+  .loose-leaf { animation: flutter 2s ease-in-out }
+}
+
+@keyframes flutter {
+  10%, 70% { opacity: 1 }
+  50% { translate: calc(var(--drift) * -0.4) 90px }
+  to { translate: var(--drift) 190px; rotate: 420deg }
+}

@@ -3,6 +3,8 @@ import ../rules/species { Species }
 import ../rules/tree { Fork, Tree }
 import ./geometry { Point, bough, crotch, ground, middle, scatter }
 
+const leaf_outline = "M -9 0 Q 0 -8 9 0 Q 0 8 -9 0 Z"
+
 pub view Wood(tree: Tree, species: Species, forks: [Point]) {
   <g class="species-{species.name}" aria-hidden="true">
     // Each layer goes over the whole tree before the next, so that the clumps run together.
@@ -54,7 +56,7 @@ view Sprigs(number: Int) {
       if sprig % 3 == 0 {
         <circle class="fruit" r="5"/>
       } else {
-        <path class="leaf" d="M -9 0 Q 0 -8 9 0 Q 0 8 -9 0 Z"/>
+        <path class="leaf" d={leaf_outline}/>
       }
     </g>
   }
@@ -71,5 +73,21 @@ view Trunk(top: F64) {
       d="M -14 -16 q 4 -30 1 -58 M 13 -30 q -3 -22 -1 -44 M -4 -118 q 3 -14 1 -30"
     />
     <ellipse class="grain" cx="3" cy="-92" rx="6" ry="10"/>
+  </g>
+}
+
+// These flutter down once, when they're first drawn.
+pub view FallingLeaves(species: Species, from: Point) {
+  <g class="species-{species.name}" transform="translate({from.svg()})" aria-hidden="true">
+    for leaf in 0..9 {
+      <g transform="translate({(64.0 * scatter(leaf, 6)).round()} {(30.0 * scatter(leaf, 7)).round()})">
+        <path
+          class="loose-leaf"
+          style.--drift="{(60.0 * scatter(leaf, 8)).round()}px"
+          style.animation-delay="{200 + 50 * leaf}ms"
+          d={leaf_outline}
+        />
+      </g>
+    }
   </g>
 }

@@ -49,6 +49,9 @@ pub fn Game.start(tree: Tree, shoes: [Shoe]) -> Game? {
 
 pub fn Game.thrower(self) -> Child { whose_turn(@turns_taken) }
 
+// How much of the afternoon has gone, from 0 to 1.
+pub fn Game.lateness(self) -> F64 { min(F64(@turns_taken) / F64(dusk), 1.0) }
+
 pub fn Game.can_throw(self, shoe: Size) -> Bool {
   @outcome == :playing
     and shoe < @shoes.size
