@@ -7,6 +7,7 @@
   --font-sans: ui-rounded, "Nunito", "Segoe UI", system-ui, sans-serif;
   --font-heading: "Iowan Old Style", "Palatino Linotype", Georgia, "Liberation Serif", serif;
   --ink: #33261c;
+  --strain: #7a1f6b;
   --paper: #fffaf0;
 }
 

@@ -5,10 +5,10 @@ with test_tabs
 
 test "the first tree has a trunk and nine branches" { expect open_game().count(css(".bark")) == 10 }
 
-test "every shoe is drawn with its weight, and the stuck ones leave gaps on the blankets" {
+test "every shoe is drawn with its weight, and leaves a gap on its blanket when it's away" {
   tab = open_game()
   expect tab.texts(css(".scene .weight")) == ["1", "2", "4", "2", "2", "1", "2", "4", "2", "2"]
-  expect tab.count(css(".lace")) == 4 and tab.count(css(".gap")) == 4
+  expect tab.count(css(".lace")) == 4 and tab.count(css(".gap")) == 5
 }
 
 test "a thrown shoe bears on every branch down to the trunk, and the turn passes" {

@@ -31,3 +31,30 @@
 
 .tools { display: flex; gap: 8px }
 .tools button { flex: 1 1 auto; padding-inline: 8px; white-space: nowrap }
+
+/* This has room for a long forecast, so that the buttons under it stay where they are. */
+.outlook {
+  display: flex;
+  flex: none;
+  align-items: center;
+  gap: 10px;
+  min-height: 7.4rem;
+  padding: 8px 12px;
+  border-radius: var(--radius);
+  background: #f6edda;
+  font-size: 0.9rem;
+  line-height: 1.4;
+}
+
+.outlook p { flex: 1; margin: 0 }
+.stakes { display: block; color: var(--strain) }
+
+/* A mouse throws by clicking the fork, and would lose its aim on the way to this button. */
+@media (any-hover: hover) and (not (any-pointer: coarse)) {
+  .outlook:not(.hinted) button { display: none }
+}
+
+.diary { min-height: 3rem; margin: 0; padding-left: 1.9em; overflow-y: auto; font-size: 0.85rem; line-height: 1.35 }
+.diary li { margin: 0 0 6px }
+.diary li + li { color: var(--muted-foreground) }
+.diary li::marker { color: var(--deep); font-weight: 700 }

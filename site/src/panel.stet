@@ -13,7 +13,10 @@ pub view Panel() {
         <p class="round">"Round {play.game.turns_taken / 2 + 1} of {rounds}"</p>
       }
     </div>
-    if play.game.outcome == :playing { <Hand/> }
+    if play.game.outcome == :playing {
+      <Hand/>
+      <Outlook/>
+    }
     <div class="tools">
       <button
         disabled={play.turns.is_empty() and play.in_the_air is none}
@@ -22,7 +25,47 @@ pub view Panel() {
         <Icon name={icons.rotate_ccw}/>"Start over"
       </button>
     </div>
+    if not play.turns.is_empty() { <Diary/> }
   </section>
+}
+
+// What the throw that's being considered would do.
+view Outlook() {
+  <div class="outlook" aria-live="polite">
+    if play.aim is some(throw) {
+      <p>
+        <span class="story">{words.story(play.game, throw)}</span>
+        if words.stakes(play.game, throw) is some(stakes) {
+          <strong class="stakes">{stakes}</strong>
+        }
+      </p>
+      <button
+        class="primary"
+        on.click={
+          play.throw_at(throw.fork)
+          play.point_away_from(throw.fork)
+        }
+      >
+        "Throw"
+      </button>
+    } else if play.in_the_air is some(throw) {
+      <p>{words.story(play.game, throw)}</p>
+    } else {
+      <p class="muted">
+        "Pick a shoe, then point at a fork to see what would fall. A throw at a fork with a purple ring sets off a spill."
+      </p>
+    }
+  </div>
+}
+
+// The throws so far, with the latest at the top.
+view Diary() {
+  <ol class="diary" reversed aria-label="The throws so far" tabindex="0">
+    for i in reverse 0..play.turns.size {
+      turn = play.turns[i]
+      <li class="child-{turn.game.thrower().name}">{words.story(turn.game, turn.throw)}</li>
+    }
+  </ol>
 }
 
 view Hand() {

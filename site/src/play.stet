@@ -17,7 +17,7 @@ var frame: Pose? = none
 // The branches that the latest throw has dipped, which shed a few leaves.
 pub var shaken: List<Size> = []
 
-pub live now = @frame else pose.at_rest(@game.tree, @game.shoes)
+pub live now = @frame else film.ready(@game, @shoe)
 pub live can_act = @game.outcome == :playing and @in_the_air is none
 
 var picked: Size? = none
@@ -28,13 +28,31 @@ pub live shoe = match @picked {
   else => @game.throws().first()?.shoe
 }
 
-pub fn pick(number: Size) { @picked = number }
+// The fork that has the pointer or the focus.
+var pointed: Size? = none
 
-pub fn throw_at(fork: Size) {
-  number = @shoe else return
-  throw = Throw { shoe: number, fork }
-  if @can_act and @game.allows(throw) { @in_the_air = throw }
+// The throw that's being considered.
+pub live aim = if @pointed is some(fork) { throw_to(fork) } else { none }
+
+// Throwing the ready shoe at a fork, if that can be done now.
+pub fn throw_to(fork: Size) -> Throw? {
+  throw = Throw { shoe: try @shoe, fork }
+  if @can_act and @game.allows(throw) { throw } else { none }
 }
+
+pub fn can_pick(number: Size) -> Bool { @can_act and @game.can_throw(number) }
+
+pub fn pick(number: Size) {
+  if can_pick(number) { @picked = number }
+}
+
+pub fn point_at(fork: Size) { @pointed = fork }
+
+pub fn point_away_from(fork: Size) {
+  if @pointed == fork { @pointed = none }
+}
+
+pub fn throw_at(fork: Size) { @in_the_air = throw_to(fork) else return }
 
 task play_out_throw {
   restart on @in_the_air

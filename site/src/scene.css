@@ -2,3 +2,6 @@
 .fork[aria-disabled="false"] { cursor: pointer }
 .target { fill: transparent }
 .fork:focus-visible .target { stroke: var(--ink); stroke-width: 3; stroke-dasharray: 8 5 }
+.glow { fill: #fff8; stroke: #fff; stroke-width: 3 }
+.glow.spills { fill: #fff; stroke: var(--strain); stroke-width: 5 }
+.at-hand { cursor: pointer }

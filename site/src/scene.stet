@@ -4,9 +4,11 @@ import ./picture/footwear { Gap, Lace, PlacedShoe, Weight }
 import ./picture/geometry { Point }
 import ./picture/kids { Blanket, Kid, Mood }
 import ./picture/pose { Pose }
+import ./picture/preview { Changes, Trails }
 import ./picture/tags { Tag }
 import ./picture/wood { FallingLeaves, Wood }
 import ./play
+import ./rules/forecast { Forecast }
 import ./rules/shoes { Child }
 import ./words
 
@@ -31,7 +33,11 @@ pub view Scene() {
       <FallingLeaves species={@species} from={geometry.unloaded(play.game.tree.forks[branch])}/>
     }
     <Shoes now={play.now}/>
+    if play.aim is some(throw) { <Trails game={play.game} throw={throw}/> }
     for fork, at in play.now.forks key fork { <Fork fork={fork} at={at} load={@loads[fork]}/> }
+    if play.aim is some(throw) {
+      <Changes game={play.game} forecast={Forecast.of(play.game, throw)} forks={play.now.forks}/>
+    }
   </svg>
 }
 
@@ -44,8 +50,27 @@ fn mood_of(child: Child) -> Mood {
   }
 }
 
+type Press = click | first_tap | second_tap
+
+table press_of(is_touch: Bool, is_aimed_at: Bool) -> Press {
+  false | _     => :click
+  true  | false => :first_tap
+  true  | true  => :second_tap
+}
+
 view Fork(fork: Size, at: Point, load: Int) {
   live is_in_reach = play.game.can_reach(fork)
+  live is_aimed_at = play.aim?.fork == fork
+  live would_spill = play.throw_to(fork) is some(throw) and not play.game.spills(throw).is_empty()
+
+  // A finger can't hover, so its first tap on a fork only aims.
+  var press = Press.click
+
+  fn finish_press() {
+    if @press == :first_tap { play.point_at(fork) } else { play.throw_at(fork) }
+    if @press == :second_tap { play.point_away_from(fork) }
+    @press = :click
+  }
 
   <g
     class="fork"
@@ -54,11 +79,26 @@ view Fork(fork: Size, at: Point, load: Int) {
     tabindex={if @is_in_reach { 0 } else { -1 }}
     aria-label={words.fork_label(play.game, fork)}
     aria-disabled={not @is_in_reach or not play.can_act}
-    on.click={play.throw_at(fork)}
+    on.pointerenter={if not event.touch { play.point_at(fork) }}
+    on.pointerleave={if not event.touch { play.point_away_from(fork) }}
+    on.focus={play.point_at(fork)}
+    on.pointerdown={@press = press_of(event.touch, @is_aimed_at)}
+    on.click={finish_press()}
     on.keydown.enter={play.throw_at(fork)}
     on.keydown.space.prevent={play.throw_at(fork)}
   >
     <rect class="target" x={at.x - 52.0} y={at.y - 36.0} width="104" height="112" rx="24"/>
+    if @would_spill or @is_aimed_at {
+      <rect
+        class="glow"
+        class.spills={@would_spill}
+        x={at.x - 39.0}
+        y={at.y - 22.0}
+        width="78"
+        height="44"
+        rx="22"
+      />
+    }
     <Tag
       fork={fork}
       at={at}
@@ -77,7 +117,14 @@ view Shoes(now: Pose) {
       if spot.hangs_from is some(fork) { <Lace fork={now.forks[fork]} spot={spot}/> }
     }
     for number, spot in now.spots key number {
-      <PlacedShoe class="shoe" shoe={now.shoes[number]} spot={spot}/>
+      <PlacedShoe
+        class="shoe"
+        id="shoe-{number}"
+        class.at-hand={play.can_pick(number)}
+        shoe={now.shoes[number]}
+        spot={spot}
+        on.click={play.pick(number)}
+      />
     }
     for number, spot in now.spots key number { <Weight shoe={now.shoes[number]} spot={spot}/> }
   </g>

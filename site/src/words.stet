@@ -1,15 +1,18 @@
 // The sentences that the page says about a game.
 import ./picture/tags { letter }
-import ./rules/game { Game }
-import ./rules/shoes { Child }
+import ./rules/forecast { Forecast }
+import ./rules/game { Game, Throw }
+import ./rules/shoes { Child, Kind }
 
 pub fn name(child: Child) -> Text {
   if child == :first { "Red" } else { "Blue" }
 }
 
+fn whose(child: Child) -> Text { "{name(child)}’s" }
+
 pub fn headline(game: Game) -> Text {
   match game.outcome {
-    :playing => "{name(game.thrower())}’s throw"
+    :playing => "{whose(game.thrower())} throw"
     :won(child) => "{name(child)} wins!"
     :out_of_shoes => "Nothing left to throw"
     :called_in => "Called in for supper"
@@ -36,4 +39,51 @@ fn color(child: Child) -> Str {
 fn list(items: [Text]) -> Text {
   last = items.last() else return ""
   if items.size == 1 { last } else { "{items[..items.size - 1].join(", ")} and {last}" }
+}
+
+// A throw and all that comes of it, as in "Red’s clog lands on G. G dips, then B. Red gets back…".
+pub fn story(game: Game, throw: Throw) -> Text {
+  forecast = Forecast.of(game, throw)
+  shoe = game.shoes[throw.shoe]
+  var sentences: List<Text> = [
+    "{whose(shoe.owner)} {shoe.kind.label} lands on {letter(throw.fork)}.",
+  ]
+  sentences.push(dips(forecast))
+  for child in [game.thrower(), game.thrower().other()] {
+    kinds = forecast.returns_to(child)
+    if not kinds.is_empty() {
+      sentences.push("{name(child)} gets back {some_shoes(kinds)}.")
+    }
+  }
+
+  if forecast.after.outcome == :playing and forecast.after.thrower() == game.thrower() {
+    sentences.push("{name(game.thrower().other())} has nothing to throw, and misses a turn.")
+  }
+
+  sentences.join(" ")
+}
+
+fn dips(forecast: Forecast) -> Text {
+  branches = forecast.dips.map(dip => "{letter(dip.branch)}")
+  match branches {
+    [] => "Nothing dips."
+    [only] => "{only} dips."
+    else => "{branches[0]} dips, then {branches[1..].join(", then ")}."
+  }
+}
+
+fn some_shoes(kinds: [Kind]) -> Text {
+  list(Kind.all.filter(kind => kinds.has(kind)).map(kind => {
+    if kinds.count(other => other == kind) == 1 { "a {kind.label}" } else { "both {kind.plural}" }
+  }))
+}
+
+// A warning or a promise, if a throw would end the game.
+pub fn stakes(game: Game, throw: Throw) -> Text? {
+  match game.after(throw).outcome {
+    :playing => none
+    :won(child) if child == game.thrower() => "That’s a pair. This throw wins!"
+    :won(child) => "Careful! This throw gives {name(child)} the win."
+    :out_of_shoes | :called_in => "This throw ends the game in a draw."
+  }
 }

@@ -38,9 +38,15 @@ fn Film.add_arrival(edit self, motion: Motion, landed: Pose) {
   @add(:landing, landed)
 }
 
+// The pose before a throw, with the shoe in the thrower's hand.
+pub fn ready(game: Game, shoe: Size?) -> Pose {
+  var resting = at_rest(game.tree, game.shoes)
+  if shoe is some(number) { resting.spots[number].at = kids.hand(game.thrower()) }
+  resting
+}
+
 pub fn beats(game: Game, throw: Throw) -> List<Beat> {
-  var film = Film { pose: at_rest(game.tree, game.shoes) }
-  film.pose.spots[throw.shoe].at = kids.hand(game.thrower())
+  var film = Film { pose: ready(game, throw.shoe) }
   film.add_arrival(:flight(throw.shoe), at_rest(game.tree, game.lodged(throw)))
   for spill in game.spills(throw) {
     film.add(:dip(spill.branch), dipped(game.tree, film.pose, spill.branch))

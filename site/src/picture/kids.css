@@ -26,8 +26,8 @@ path { stroke-linecap: round; stroke-linejoin: round }
 .arm-front { rotate: -14deg }
 .head { rotate: -8deg }
 .mood-aiming .head, .mood-throwing .head { rotate: -22deg }
-.mood-aiming .arm-back { rotate: 115deg }
-.mood-aiming .arm-front { rotate: -115deg }
+.mood-aiming .arm-back { rotate: 40deg }
+.mood-aiming .arm-front { rotate: -124deg }
 .mood-throwing .arm-front { rotate: -150deg }
 .mood-cheering .arm-back { rotate: 140deg }
 .mood-cheering .arm-front { rotate: -140deg }

@@ -10,7 +10,7 @@ fn feet(child: Child) -> Point {
   Point { x: middle - facing(child) * 300.0, y: ground + 14.0 }
 }
 
-pub fn hand(child: Child) -> Point { feet(child).moved(facing(child) * 30.0, -120.0) }
+pub fn hand(child: Child) -> Point { feet(child).moved(facing(child) * 52.0, -110.0) }
 
 pub view Blanket(child: Child) {
   <g class="child-{child.name}" transform="translate({blanket(child).svg()})">

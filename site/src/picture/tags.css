@@ -13,5 +13,5 @@ text { text-anchor: middle; font-weight: 700 }
 .high .pin { fill: #6d645b }
 
 .full .gauge { fill: #ffc53d }
-.over .gauge { fill: #7a1f6b }
+.over .gauge { fill: var(--strain) }
 .over .load { fill: #fff }

@@ -1,0 +1,72 @@
+// What a throw would do, drawn over the tree.
+import ../rules/forecast { Forecast }
+import ../rules/game { Game, Throw }
+import ./film
+import ./footwear { PlacedShoe }
+import ./geometry { Point }
+import ./kids
+
+// The thrown shoe's arc, the way down of each shoe that would fall, and a ghost where each stops.
+pub view Trails(game: Game, throw: Throw) {
+  live landings =
+    film.beats(game, throw).filter(beat => beat.motion == :landing).map(beat => beat.to)
+  live lodged = @landings[0]
+  live settled = @landings[@landings.size - 1]
+  live hand = kids.hand(game.thrower())
+  live target = @lodged.forks[throw.fork]
+  live peak = @hand.toward(@target, 0.35).moved(0.0, -260.0)
+
+  <g class="trails" aria-hidden="true">
+    <path
+      class="trail child-{game.thrower().name}"
+      d="M {@hand.svg()} Q {@peak.svg()} {@target.svg()}"
+    />
+    for number, shoe in @settled.shoes key number {
+      (start, end) = (@lodged.spots[number], @settled.spots[number])
+      has_fallen = shoe != @lodged.shoes[number]
+      if has_fallen {
+        <Drop class="child-{shoe.owner.name}" from={start.at} to={end.at}/>
+      }
+      if has_fallen or number == throw.shoe {
+        <PlacedShoe class="ghost-shoe" shoe={shoe} spot={end}/>
+      }
+    }
+  </g>
+}
+
+view Drop(from: Point, to: Point, ...g) {
+  live tip = to.moved(0.0, -30.0)
+  live line =
+    "M {from.svg()} C {from.moved(0.0, 50.0).svg()} {@tip.moved(0.0, -40.0).svg()} {@tip.svg()}"
+
+  <g ...>
+    <path class="casing" d={@line}/>
+    <path class="trail drop" d={@line}/>
+    <path class="arrow" d="M {@tip.svg()} m -8 -7 l 8 13 l 8 -13 Z"/>
+  </g>
+}
+
+// A note over each tag whose branch would dip, or would end up with a different load.
+pub view Changes(game: Game, forecast: Forecast, forks: [Point]) {
+  live before = game.tree.loads(game.shoes)
+  live after = game.tree.loads(forecast.after.shoes)
+
+  <g aria-hidden="true">
+    for branch, at in forks key branch {
+      if forecast.dips.first_where(dip => dip.branch == branch) is some(dip) {
+        <Change at={at} text="{dip.load} dips!" is_dip={true}/>
+      } else if @after[branch] != @before[branch] {
+        <Change at={at} text="→ {@after[branch]}" is_dip={false}/>
+      }
+    }
+  </g>
+}
+
+view Change(at: Point, text: Str, is_dip: Bool) {
+  live width = 14.0 + 9.5 * F64(text.char_count())
+
+  <g class="change" class.dip={is_dip} transform="translate({at.moved(-18.0, -41.0).svg()})">
+    <rect width={@width} height="25" rx="8"/>
+    <text x={@width / 2.0} y="18">{text}</text>
+  </g>
+}

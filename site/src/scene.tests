@@ -1,0 +1,98 @@
+import test_tabs { BrowserTab, css, wait }
+import ./helpers { first_loads, fork, headline, loads, open_game, pick, throw, wait_for_calm }
+import ./picture/tags
+
+with test_tabs
+
+fn story(tab: BrowserTab) -> List<Text> { tab.texts(css(".story")) }
+
+test "pointing at a fork shows the cascade, and changes nothing" {
+  tab = open_game()
+  pick(tab, "clog")
+  tab.hover(fork('G'))
+  expect story(tab)
+    == ["Red’s clog lands on G. G dips, then B. Red gets back a clog and a sneaker."]
+  expect tab.texts(css(".change")) == ["4 dips!", "→ 6", "6 dips!", "→ 0"]
+  expect tab.count(css(".drop")) == 3 and tab.count(css(".ghost-shoe")) == 3
+  expect loads(tab) == first_loads
+  tab.hover(css("h1"))
+  expect story(tab).is_empty() and tab.count(css(".change")) == 0
+}
+
+test "a throw that spills nothing shows the loads that it would add" {
+  tab = open_game()
+  tab.hover(fork('C'))
+  expect story(tab) == ["Red’s flip-flop lands on C. Nothing dips."]
+  expect tab.texts(css(".change")) == ["→ 1", "→ 1"]
+  expect tab.count(css(".drop")) == 0 and tab.count(css(".ghost-shoe")) == 1
+}
+
+fn ringed(tab: BrowserTab) -> Text {
+  var letters = ""
+  for number in 0..9 {
+    if tab.count(css("#fork-{number} .spills")) == 1 { letters.add("{tags.letter(number)}") }
+  }
+
+  letters
+}
+
+test "the forks where the ready shoe would set off a spill are ringed" {
+  tab = open_game()
+  expect ringed(tab) == ""
+  pick(tab, "clog")
+  expect ringed(tab) == "G"
+  pick(tab, "skate")
+  expect ringed(tab) == "BDEFG"
+}
+
+test "the forecast says when a throw wins, and when it would hand over the win" {
+  tab = open_game()
+  throw(tab, "clog", 'G')
+  pick(tab, "skate")
+  tab.hover(fork('F'))
+  expect story(tab) == [
+    "Blue’s skate lands on F. F dips, then A. Blue gets back a sneaker and a skate. Red gets back a sneaker.",
+  ]
+  expect tab.texts(css(".stakes")) == ["Careful! This throw gives Red the win."]
+  throw(tab, "flip-flop", 'D')
+  pick(tab, "skate")
+  tab.hover(fork('F'))
+  expect tab.texts(css(".stakes")) == ["That’s a pair. This throw wins!"]
+  expect tab.texts(css(".diary li")) == [
+    "Blue’s flip-flop lands on D. Nothing dips.",
+    "Red’s clog lands on G. G dips, then B. Red gets back a clog and a sneaker.",
+  ]
+}
+
+test "a finger's first tap on a fork aims, and its second throws" {
+  tab = open_game()
+  tab.tap(fork('A'))
+  tab.tap(fork('B'))
+  wait(2s)
+  expect story(tab) == ["Red’s flip-flop lands on B. Nothing dips."] and loads(tab) == first_loads
+  tab.tap(fork('B'))
+  wait_for_calm(tab)
+  expect loads(tab) == "0/7 1/3 0/4 0/2 8/11 4/6 4/5 2/3 2/2"
+
+  // The next child has to aim for themselves.
+  tab.tap(fork('B'))
+  wait(2s)
+  expect headline(tab) == "Blue’s throw"
+}
+
+test "the keyboard aims by the focus, and throws by Enter" {
+  tab = open_game()
+  tab.focus(fork('A'))
+  tab.press("tab")
+  expect story(tab) == ["Red’s flip-flop lands on B. Nothing dips."]
+  tab.press("enter")
+  wait_for_calm(tab)
+  expect loads(tab) == "0/7 1/3 0/4 0/2 8/11 4/6 4/5 2/3 2/2"
+}
+
+test "a shoe can be picked from the thrower's blanket, and not from the other" {
+  tab = open_game()
+  tab.click(css("#shoe-2"))
+  tab.click(css("#shoe-6"))
+  expect tab.texts(css(".hand [aria-pressed=true] span")) == ["skate"]
+}
