@@ -13,9 +13,10 @@
 import test_tabs { BrowserTab, becomes_true, css, open_tab }
 
 // Every frame costs a test some time, so this asks for few.
-pub fn open_game() -> BrowserTab {
+pub fn open_game(against: Str = "vs a friend") -> BrowserTab {
   tab = open_tab("/")
   tab.set_frame_rate(10)
+  tab.type("Rival", against)
   tab
 }
 

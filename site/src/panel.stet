@@ -3,12 +3,11 @@ import icons { Icon }
 import ./picture/footwear { ShoeArt }
 import ./play
 import ./rules/game { rounds }
-import ./words
 
 pub view Panel() {
   <section class="panel" aria-label="The game">
     <div class="turn child-{play.game.thrower().name}">
-      <h2 role="status">{words.headline(play.game)}</h2>
+      <h2 role="status">{play.voice.headline(play.game)}</h2>
       if play.game.outcome == :playing {
         <p class="round">"Round {play.game.turns_taken / 2 + 1} of {rounds}"</p>
       }
@@ -34,8 +33,8 @@ view Outlook() {
   <div class="outlook" aria-live="polite">
     if play.aim is some(throw) {
       <p>
-        <span class="story">{words.story(play.game, throw)}</span>
-        if words.stakes(play.game, throw) is some(stakes) {
+        <span class="story">{play.voice.story(play.game, throw)}</span>
+        if play.voice.stakes(play.game, throw) is some(stakes) {
           <strong class="stakes">{stakes}</strong>
         }
       </p>
@@ -49,7 +48,9 @@ view Outlook() {
         "Throw"
       </button>
     } else if play.in_the_air is some(throw) {
-      <p>{words.story(play.game, throw)}</p>
+      <p>{play.voice.story(play.game, throw)}</p>
+    } else if play.is_rivals_turn {
+      <p class="muted">"{play.voice.name(:second)} is sizing up the tree…"</p>
     } else {
       <p class="muted">
         "Pick a shoe, then point at a fork to see what would fall. A throw at a fork with a purple ring sets off a spill."
@@ -63,7 +64,7 @@ view Diary() {
   <ol class="diary" reversed aria-label="The throws so far" tabindex="0">
     for i in reverse 0..play.turns.size {
       turn = play.turns[i]
-      <li class="child-{turn.game.thrower().name}">{words.story(turn.game, turn.throw)}</li>
+      <li class="child-{turn.game.thrower().name}">{play.voice.story(turn.game, turn.throw)}</li>
     }
   </ol>
 }

@@ -1,14 +1,18 @@
 // The game that's being played, and all that can be done to it.
+import worker
 import ./picture/film
 import ./picture/pose { Pose }
 import ./rules/bout { Bout }
 import ./rules/game { Throw }
+import ./rules/rivals { Advice, Foresight, Rival }
+import ./words { Voice }
 
 pub var bout = Bout {}
 
 live replay = @bout.replay()
 pub live turns = @replay.0
 pub live game = @replay.1
+pub live voice = Voice { rival: @bout.rival }
 
 // A throw joins the bout only when its cascade has been shown.
 pub var in_the_air: Throw? = none
@@ -18,7 +22,9 @@ var frame: Pose? = none
 pub var shaken: List<Size> = []
 
 pub live now = @frame else film.ready(@game, @shoe)
-pub live can_act = @game.outcome == :playing and @in_the_air is none
+live is_throw_due = @game.outcome == :playing and @in_the_air is none
+pub live can_act = @is_throw_due and @bout.is_person(@game.thrower())
+pub live is_rivals_turn = @is_throw_due and not @can_act
 
 var picked: Size? = none
 
@@ -54,6 +60,27 @@ pub fn point_away_from(fork: Size) {
 
 pub fn throw_at(fork: Size) { @in_the_air = throw_to(fork) else return }
 
+task throw_for_rival {
+  run while @is_rivals_turn
+  restart on @bout
+
+  rival = @bout.rival else return
+  advice = await think(rival.foresight, Random.below(1_000_000)) else return
+
+  // The pauses give a person time to see what has just happened, and which shoe is coming.
+  await sleep(500ms)
+  @picked = advice.throw.shoe
+  await sleep(600ms)
+  @in_the_air = advice.throw
+}
+
+// A deep search can take seconds, so it runs on another core if the browser has one to offer.
+fn think(foresight: Foresight, seed: Int) -> Advice? {
+  position = @game
+  await worker.run(() => rivals.advise(position, foresight, seed))
+    else rivals.advise(position, foresight, seed)
+}
+
 task play_out_throw {
   restart on @in_the_air
 
@@ -88,7 +115,12 @@ fn settle() {
   @picked = none
 }
 
-pub fn start_over() {
-  @bout.throws.clear()
+fn begin(next: Bout) {
+  @bout = next
+  @shaken = []
+  @pointed = none
   settle()
 }
+
+pub fn start_over() { begin(Bout { ..@bout, throws: [] }) }
+pub fn play_against(rival: Rival?) { begin(Bout { site: @bout.site, rival }) }

@@ -2,13 +2,14 @@
 import ./picture/backdrop { Backdrop }
 import ./picture/footwear { Gap, Lace, PlacedShoe, Weight }
 import ./picture/geometry { Point }
-import ./picture/kids { Blanket, Kid, Mood }
+import ./picture/kids { Blanket, Kid, Looks, Mood }
 import ./picture/pose { Pose }
 import ./picture/preview { Changes, Trails }
 import ./picture/tags { Tag }
 import ./picture/wood { FallingLeaves, Wood }
 import ./play
 import ./rules/forecast { Forecast }
+import ./rules/rivals { Rival }
 import ./rules/shoes { Child }
 import ./words
 
@@ -27,7 +28,7 @@ pub view Scene() {
     <Wood tree={play.game.tree} species={@species} forks={play.now.forks}/>
     for child in Child.all {
       <Blanket child={child}/>
-      <Kid child={child} looks={if child == :first { :bob } else { :cap }} mood={mood_of(child)}/>
+      <Kid child={child} looks={looks_of(child, play.bout.rival)} mood={mood_of(child)}/>
     }
     for i, branch in play.shaken key i {
       <FallingLeaves species={@species} from={geometry.unloaded(play.game.tree.forks[branch])}/>
@@ -39,6 +40,14 @@ pub view Scene() {
       <Changes game={play.game} forecast={Forecast.of(play.game, throw)} forks={play.now.forks}/>
     }
   </svg>
+}
+
+table looks_of(child: Child, rival: Rival?) -> Looks {
+  :first  | _           => :bob
+  :second | none        => :tuft
+  :second | some(:pip)  => :cap
+  :second | some(:mo)   => :curls
+  :second | some(:wren) => :plaits
 }
 
 fn mood_of(child: Child) -> Mood {
@@ -120,6 +129,7 @@ view Shoes(now: Pose) {
       <PlacedShoe
         class="shoe"
         id="shoe-{number}"
+        role="presentation"
         class.at-hand={play.can_pick(number)}
         shoe={now.shoes[number]}
         spot={spot}

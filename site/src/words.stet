@@ -2,18 +2,35 @@
 import ./picture/tags { letter }
 import ./rules/forecast { Forecast }
 import ./rules/game { Game, Throw }
+import ./rules/rivals { Rival }
 import ./rules/shoes { Child, Kind }
 
-pub fn name(child: Child) -> Text {
+// Against a rival the first child is "you". Between friends, each goes by their color.
+pub data Voice { rival: Rival? }
+
+fn Voice.is_you(self, child: Child) -> Bool { child == :first and @rival is not none }
+
+pub fn Voice.name(self, child: Child) -> Text {
+  if @rival is some(rival) {
+    return if child == :first { "You" } else { rival.label }
+  }
+
   if child == :first { "Red" } else { "Blue" }
 }
 
-fn whose(child: Child) -> Text { "{name(child)}’s" }
+fn Voice.whose(self, child: Child) -> Text {
+  if @is_you(child) { "Your" } else { "{@name(child)}’s" }
+}
 
-pub fn headline(game: Game) -> Text {
+// A child and whichever form of a verb agrees with them, as in "You win" or "Pip wins".
+fn Voice.does(self, child: Child, you_do: Str, one_does: Str) -> Text {
+  "{@name(child)} {if @is_you(child) { you_do } else { one_does }}"
+}
+
+pub fn Voice.headline(self, game: Game) -> Text {
   match game.outcome {
-    :playing => "{whose(game.thrower())} throw"
-    :won(child) => "{name(child)} wins!"
+    :playing => "{@whose(game.thrower())} throw"
+    :won(child) => "{@does(child, "win", "wins")}!"
     :out_of_shoes => "Nothing left to throw"
     :called_in => "Called in for supper"
   }
@@ -42,22 +59,24 @@ fn list(items: [Text]) -> Text {
 }
 
 // A throw and all that comes of it, as in "Red’s clog lands on G. G dips, then B. Red gets back…".
-pub fn story(game: Game, throw: Throw) -> Text {
+pub fn Voice.story(self, game: Game, throw: Throw) -> Text {
   forecast = Forecast.of(game, throw)
   shoe = game.shoes[throw.shoe]
   var sentences: List<Text> = [
-    "{whose(shoe.owner)} {shoe.kind.label} lands on {letter(throw.fork)}.",
+    "{@whose(shoe.owner)} {shoe.kind.label} lands on {letter(throw.fork)}.",
   ]
   sentences.push(dips(forecast))
   for child in [game.thrower(), game.thrower().other()] {
     kinds = forecast.returns_to(child)
     if not kinds.is_empty() {
-      sentences.push("{name(child)} gets back {some_shoes(kinds)}.")
+      sentences.push("{@does(child, "get", "gets")} back {some_shoes(kinds)}.")
     }
   }
 
   if forecast.after.outcome == :playing and forecast.after.thrower() == game.thrower() {
-    sentences.push("{name(game.thrower().other())} has nothing to throw, and misses a turn.")
+    sentences.push(
+      "{@does(game.thrower().other(), "miss", "misses")} a turn, with nothing to throw."
+    )
   }
 
   sentences.join(" ")
@@ -79,11 +98,11 @@ fn some_shoes(kinds: [Kind]) -> Text {
 }
 
 // A warning or a promise, if a throw would end the game.
-pub fn stakes(game: Game, throw: Throw) -> Text? {
+pub fn Voice.stakes(self, game: Game, throw: Throw) -> Text? {
   match game.after(throw).outcome {
     :playing => none
     :won(child) if child == game.thrower() => "That’s a pair. This throw wins!"
-    :won(child) => "Careful! This throw gives {name(child)} the win."
+    :won(child) => "Careful! This throw gives {@name(child)} the win."
     :out_of_shoes | :called_in => "This throw ends the game in a draw."
   }
 }

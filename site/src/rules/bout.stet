@@ -2,6 +2,8 @@
 import ./deal { Deal }
 import ./game { Game, Throw }
 import ./orchard { Puzzle }
+import ./rivals { Rival }
+import ./shoes { Child }
 
 pub type Site = puzzle(Puzzle) | wild(Deal)
 
@@ -12,7 +14,14 @@ pub fn Site.deal(self) -> Deal {
   }
 }
 
-pub data Bout { site: Site = :puzzle(:windfall), throws: List<Throw> = [] }
+pub data Bout {
+  site: Site = :puzzle(:windfall),
+  // Who throws for the second child, or none if a friend does.
+  rival: Rival? = :pip,
+  throws: List<Throw> = [],
+}
+
+pub fn Bout.is_person(self, child: Child) -> Bool { child == :first or @rival is none }
 
 // A throw, and the game as it was just before.
 pub data Turn { game: Game, throw: Throw }
