@@ -47,6 +47,7 @@
 }
 
 .outlook p { flex: 1; margin: 0 }
+.advice { display: block }
 .stakes { display: block; color: var(--strain) }
 
 /* A mouse throws by clicking the fork, and would lose its aim on the way to this button. */

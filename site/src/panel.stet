@@ -3,6 +3,7 @@ import icons { Icon }
 import ./picture/footwear { ShoeArt }
 import ./play
 import ./rules/game { rounds }
+import ./words
 
 pub view Panel() {
   <section class="panel" aria-label="The game">
@@ -18,9 +19,16 @@ pub view Panel() {
     }
     <div class="tools">
       <button
-        disabled={play.turns.is_empty() and play.in_the_air is none}
-        on.click={play.start_over()}
+        disabled={not play.can_act}
+        aria-busy={play.hint == :wanted}
+        on.click={play.ask_for_hint()}
       >
+        <Icon name={icons.lightbulb}/>"Hint"
+      </button>
+      <button disabled={not play.has_begun} on.click={play.take_back()}>
+        <Icon name={icons.undo_2}/>"Undo"
+      </button>
+      <button disabled={not play.has_begun} on.click={play.start_over()}>
         <Icon name={icons.rotate_ccw}/>"Start over"
       </button>
     </div>
@@ -30,9 +38,16 @@ pub view Panel() {
 
 // What the throw that's being considered would do.
 view Outlook() {
-  <div class="outlook" aria-live="polite">
-    if play.aim is some(throw) {
+  live is_hinted = play.aim is not none and play.aim == play.hinted_throw
+
+  <div class="outlook" class.hinted={@is_hinted} aria-live="polite">
+    if play.hint == :wanted {
+      <p class="muted">"Searching the cascades…"</p>
+    } else if play.aim is some(throw) {
       <p>
+        if @is_hinted and play.hint is :given(advice) {
+          <strong class="advice">{words.prospect(advice.prospect)}</strong>
+        }
         <span class="story">{play.voice.story(play.game, throw)}</span>
         if play.voice.stakes(play.game, throw) is some(stakes) {
           <strong class="stakes">{stakes}</strong>

@@ -38,7 +38,17 @@ pub live shoe = match @picked {
 var pointed: Size? = none
 
 // The throw that's being considered.
-pub live aim = if @pointed is some(fork) { throw_to(fork) } else { none }
+pub live aim = if @pointed is some(fork) { throw_to(fork) } else { @hinted_throw }
+
+pub type Hint = unasked | wanted | given(Advice)
+
+pub var hint = Hint.unasked
+
+// A hint is for one shoe, so it's put aside while another is picked.
+pub live hinted_throw = match @hint {
+  :given(advice) if @can_act and @shoe == advice.throw.shoe => some(advice.throw)
+  else => none
+}
 
 // Throwing the ready shoe at a fork, if that can be done now.
 pub fn throw_to(fork: Size) -> Throw? {
@@ -58,7 +68,10 @@ pub fn point_away_from(fork: Size) {
   if @pointed == fork { @pointed = none }
 }
 
-pub fn throw_at(fork: Size) { @in_the_air = throw_to(fork) else return }
+pub fn throw_at(fork: Size) {
+  @in_the_air = throw_to(fork) else return
+  @hint = :unasked
+}
 
 task throw_for_rival {
   run while @is_rivals_turn
@@ -72,6 +85,20 @@ task throw_for_rival {
   @picked = advice.throw.shoe
   await sleep(600ms)
   @in_the_air = advice.throw
+}
+
+pub fn ask_for_hint() {
+  if @can_act { @hint = :wanted }
+}
+
+task find_hint {
+  run while @hint == :wanted
+  restart on @bout
+
+  advice = await think(rivals.hint_foresight, 0) else return
+  @picked = advice.throw.shoe
+  @pointed = none
+  @hint = :given(advice)
 }
 
 // A deep search can take seconds, so it runs on another core if the browser has one to offer.
@@ -113,6 +140,7 @@ fn settle() {
   @in_the_air = none
   @frame = none
   @picked = none
+  @hint = :unasked
 }
 
 fn begin(next: Bout) {
@@ -120,6 +148,14 @@ fn begin(next: Bout) {
   @shaken = []
   @pointed = none
   settle()
+}
+
+pub live has_begun = not @turns.is_empty() or @in_the_air is not none
+
+// A person's own throw that's still in the air is the one to take back.
+pub fn take_back() {
+  is_own_throw = @in_the_air is not none and @bout.is_person(@game.thrower())
+  begin(if is_own_throw { @bout } else { @bout.taken_back() })
 }
 
 pub fn start_over() { begin(Bout { ..@bout, throws: [] }) }

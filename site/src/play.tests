@@ -1,5 +1,5 @@
 import test_tabs { BrowserTab, becomes_true, css, open_tab, wait }
-import ./helpers { first_loads, hand, headline, loads, open_game, throw }
+import ./helpers { first_loads, hand, headline, loads, open_game, throw, wait_for_calm }
 
 with test_tabs
 
@@ -47,4 +47,55 @@ test "a rival who is sent away while thinking never throws" {
   wait(10s)
   expect loads(tab) == first_loads and hand(tab) == ["flip-flop", "clog", "skate"]
   expect headline(tab) == "Red’s throw"
+}
+
+fn read_hint(tab: BrowserTab) -> Text {
+  tab.click("Hint")
+  expect becomes_true(10s, () => tab.count(css(".advice")) == 1)
+  tab.texts(css(".advice"))[0]
+}
+
+test "following the hints beats Wren in as many throws as they promise" {
+  tab = open_game(against: "vs Wren ★★★")
+  expect read_hint(tab) == "This starts a sure win in 2 throws."
+  tab.click(css(".fork[aria-current=true]"))
+  wait_for_calm(tab)
+  wait_for_reply(tab)
+  expect read_hint(tab) == "Here’s the one."
+  tab.click(css(".fork[aria-current=true]"))
+  wait_for_calm(tab)
+  expect headline(tab) == "You win!" and diary(tab).size == 3
+}
+
+test "a hint isn't shown for another shoe, or on a later turn" {
+  tab = open_game()
+  _ = read_hint(tab)
+  helpers.pick(tab, "flip-flop")
+  expect tab.count(css(".advice")) == 0
+  throw(tab, "flip-flop", 'A')
+  tab.click("Hint")
+  tab.click("Undo")
+  wait(5s)
+  expect tab.count(css(".advice")) == 0 and tab.count(css(".fork[aria-current=true]")) == 0
+}
+
+test "Undo takes back your throw along with the rival's reply, however far that has got" {
+  tab = open_game(against: "vs Mo ★★")
+  throw(tab, "clog", 'G')
+  wait(each(0ms, 1400ms, 10s))
+  tab.click("Undo")
+  wait(10s)
+  expect loads(tab) == first_loads and headline(tab) == "Your throw" and tab.is_disabled("Undo")
+}
+
+test "between friends, Undo takes back one throw, which may still be in the air" {
+  tab = open_game()
+  throw(tab, "flip-flop", 'A')
+  throw(tab, "flip-flop", 'B')
+  tab.click(helpers.fork('D'))
+  tab.click("Undo")
+  wait(5s)
+  expect loads(tab) == "1/7 1/3 0/4 0/2 8/11 4/6 4/5 2/3 2/2"
+  tab.click("Undo")
+  expect loads(tab) == "1/7 0/3 0/4 0/2 8/11 4/6 4/5 2/3 2/2" and headline(tab) == "Blue’s throw"
 }

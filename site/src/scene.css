@@ -5,3 +5,6 @@
 .glow { fill: #fff8; stroke: #fff; stroke-width: 3 }
 .glow.spills { fill: #fff; stroke: var(--strain); stroke-width: 5 }
 .at-hand { cursor: pointer }
+
+/* This is the fork that a hint points to. */
+.fork[aria-current="true"] .glow { stroke: #ffd34d; stroke-width: 12 }

@@ -87,6 +87,7 @@ view Fork(fork: Size, at: Point, load: Int) {
     role="button"
     tabindex={if @is_in_reach { 0 } else { -1 }}
     aria-label={words.fork_label(play.game, fork)}
+    aria-current={play.hinted_throw?.fork == fork}
     aria-disabled={not @is_in_reach or not play.can_act}
     on.pointerenter={if not event.touch { play.point_at(fork) }}
     on.pointerleave={if not event.touch { play.point_away_from(fork) }}
@@ -97,7 +98,7 @@ view Fork(fork: Size, at: Point, load: Int) {
     on.keydown.space.prevent={play.throw_at(fork)}
   >
     <rect class="target" x={at.x - 52.0} y={at.y - 36.0} width="104" height="112" rx="24"/>
-    if @would_spill or @is_aimed_at {
+    if @would_spill or @is_aimed_at or play.hinted_throw?.fork == fork {
       <rect
         class="glow"
         class.spills={@would_spill}

@@ -2,7 +2,7 @@
 import ./picture/tags { letter }
 import ./rules/forecast { Forecast }
 import ./rules/game { Game, Throw }
-import ./rules/rivals { Rival }
+import ./rules/rivals { Prospect, Rival }
 import ./rules/shoes { Child, Kind }
 
 // Against a rival the first child is "you". Between friends, each goes by their color.
@@ -105,4 +105,11 @@ pub fn Voice.stakes(self, game: Game, throw: Throw) -> Text? {
     :won(child) => "Careful! This throw gives {@name(child)} the win."
     :out_of_shoes | :called_in => "This throw ends the game in a draw."
   }
+}
+
+pub table prospect(prospect: Prospect) -> Text {
+  :wins_within(1)      => "Here’s the one."
+  :wins_within(throws) => "This starts a sure win in {throws} throws."
+  :open                => "No sure win is in sight, but this is safe for now."
+  :bleak               => "It looks bad, but this holds out longest."
 }

@@ -37,3 +37,10 @@ pub fn Bout.replay(self) -> (List<Turn>, Game) {
 
   (turns, game)
 }
+
+// The bout as it was before a person's latest throw, and so before any reply to that.
+pub fn Bout.taken_back(self) -> Bout {
+  turns = @replay().0
+  kept = turns.find_last_where(turn => @is_person(turn.game.thrower())) else 0
+  Bout { ..self, throws: turns[..kept].map(turn => turn.throw) }
+}
