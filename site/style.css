@@ -7,6 +7,8 @@
   --font-sans: ui-rounded, "Nunito", "Segoe UI", system-ui, sans-serif;
   --font-heading: "Iowan Old Style", "Palatino Linotype", Georgia, "Liberation Serif", serif;
   --ink: #33261c;
+  --sand: #f6edda;
+  --edge: #e8dcc6;
   --strain: #7a1f6b;
   --paper: #fffaf0;
 }
@@ -56,10 +58,14 @@ main {
     max-height: calc(100% - 18px);
     padding: 16px 20px 20px;
     overflow-y: auto;
-    border-top: 2px dashed #e8dcc6;
+    border-top: 2px dashed var(--edge);
     border-radius: 0 0 20px 20px;
   }
 }
 
 .child-first { --bright: #ee5a41; --deep: #a12c1b; --pale: #ffe6db }
 .child-second { --bright: #3d84e6; --deep: #1b4794; --pale: #deebff }
+
+dialog { color: var(--ink); background: var(--paper) }
+dialog > header { display: flex; align-items: center; justify-content: space-between }
+dialog h2 { margin: 0; font-family: var(--font-heading); font-size: 1.6rem }

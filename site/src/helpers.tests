@@ -42,3 +42,25 @@ pub const first_loads = "0/7 0/3 0/4 0/2 8/11 4/6 4/5 2/3 2/2"
 pub fn hand(tab: BrowserTab) -> List<Text> { tab.texts(css(".hand button span")) }
 
 pub fn headline(tab: BrowserTab) -> Text { tab.texts(css(".turn h2")).join("") }
+
+pub fn read_hint(tab: BrowserTab) -> Text {
+  expect becomes_true(30s, () => tab.is_enabled("Hint"))
+  tab.click("Hint")
+  expect becomes_true(10s, () => tab.count(css(".advice")) == 1)
+  tab.texts(css(".advice"))[0]
+}
+
+pub fn throw_as_hinted(tab: BrowserTab) {
+  _ = read_hint(tab)
+  tab.click(css(".fork[aria-current=true]"))
+}
+
+pub fn win_by_hints(tab: BrowserTab) {
+  loop {
+    expect becomes_true(30s, () => tab.is_enabled("Hint") or tab.count(css(".ending")) == 1)
+    if tab.count(css(".ending")) == 1 { break }
+    throw_as_hinted(tab)
+  }
+
+  expect headline(tab) == "You win!"
+}

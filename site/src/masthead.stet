@@ -1,23 +1,31 @@
 // The title, and the choice of game.
+import icons { Icon }
+import ./chooser { Chooser }
 import ./play
 import ./rules/rivals { Rival }
+import ./words
 
 pub view Masthead() {
+  var is_choosing = false
+
   <header class="masthead">
     <h1>"Both Shoes Up the Tree"</h1>
     <div class="choices">
+      <button aria-haspopup="dialog" on.click={@is_choosing = true}>
+        <Icon name={icons.trees}/><span>{words.title(play.bout.site)}</span>
+      </button>
       <select
         aria-label="Rival"
         value={play.bout.rival?.name else "friend"}
         on.change={play.play_against(Rival.from_name(value))}
       >
         for rival in Rival.all {
-          <option value={rival.name}>"vs {rival.label} {stars(rival)}"</option>
+          <option value={rival.name}>"vs {rival.label} {"★".repeat(rival.stars())}"</option>
         }
         <option value="friend">"vs a friend"</option>
       </select>
     </div>
+    <p class="goal">{words.goal(play.bout)}</p>
   </header>
+  if @is_choosing { <Chooser on.close={@is_choosing = false}/> }
 }
-
-fn stars(rival: Rival) -> Text { "★".repeat(Int(rival) + 1) }

@@ -17,7 +17,7 @@
   height: 84px;
   justify-content: center;
   padding: 4px 2px;
-  border: 2px solid #e8dcc6;
+  border: 2px solid var(--edge);
   border-radius: var(--radius);
   background: #fff;
   font-size: 0.8rem;
@@ -41,7 +41,7 @@
   min-height: 7.4rem;
   padding: 8px 12px;
   border-radius: var(--radius);
-  background: #f6edda;
+  background: var(--sand);
   font-size: 0.9rem;
   line-height: 1.4;
 }

@@ -1,13 +1,16 @@
 // The controls beside the tree.
 import icons { Icon }
+import ./ending { Ending }
 import ./picture/footwear { ShoeArt }
 import ./play
 import ./rules/game { rounds }
 import ./words
 
 pub view Panel() {
+  live leader = if play.game.outcome is :won(winner) { winner } else { play.game.thrower() }
+
   <section class="panel" aria-label="The game">
-    <div class="turn child-{play.game.thrower().name}">
+    <div class="turn child-{@leader.name}">
       <h2 role="status">{play.voice.headline(play.game)}</h2>
       if play.game.outcome == :playing {
         <p class="round">"Round {play.game.turns_taken / 2 + 1} of {rounds}"</p>
@@ -16,6 +19,8 @@ pub view Panel() {
     if play.game.outcome == :playing {
       <Hand/>
       <Outlook/>
+    } else {
+      <Ending/>
     }
     <div class="tools">
       <button

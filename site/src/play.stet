@@ -1,13 +1,20 @@
 // The game that's being played, and all that can be done to it.
+import storage
 import worker
 import ./picture/film
 import ./picture/pose { Pose }
-import ./rules/bout { Bout }
+import ./rules/bout { Bout, Site }
 import ./rules/game { Throw }
+import ./rules/orchard
 import ./rules/rivals { Advice, Foresight, Rival }
+import ./rules/trophies { Trophies }
 import ./words { Voice }
 
-pub var bout = Bout {}
+pub live trophies = storage.slot("trophies", Trophies())
+live saved_bout = storage.slot("bout", Bout {})
+
+// Each tab plays a game of its own, and a new one carries on from the latest to be saved.
+pub var bout = @saved_bout.value
 
 live replay = @bout.replay()
 pub live turns = @replay.0
@@ -118,8 +125,9 @@ task play_out_throw {
     await show(beat)
   }
 
-  @bout.throws.push(throw)
-  settle()
+  next = @bout.followed_by(throw)
+  move_on_to(next)
+  if @game.outcome != :playing { @trophies.change(it => it.award(next)) }
 }
 
 fn show(beat: film.Beat) {
@@ -135,8 +143,10 @@ fn show(beat: film.Beat) {
   }
 }
 
-// Forgets all that belonged to the turn that was under way.
-fn settle() {
+// Saves the bout, and forgets all that belonged to the turn that was under way.
+fn move_on_to(next: Bout) {
+  @bout = next
+  @saved_bout.set(next)
   @in_the_air = none
   @frame = none
   @picked = none
@@ -144,10 +154,9 @@ fn settle() {
 }
 
 fn begin(next: Bout) {
-  @bout = next
   @shaken = []
   @pointed = none
-  settle()
+  move_on_to(next)
 }
 
 pub live has_begun = not @turns.is_empty() or @in_the_air is not none
@@ -160,3 +169,8 @@ pub fn take_back() {
 
 pub fn start_over() { begin(Bout { ..@bout, throws: [] }) }
 pub fn play_against(rival: Rival?) { begin(Bout { site: @bout.site, rival }) }
+pub fn visit(site: Site) { begin(Bout { site, rival: @bout.rival }) }
+
+pub fn visit_wild_tree() {
+  visit(:wild(orchard.wild_deal(u32(Random.below(1_000_000)))))
+}

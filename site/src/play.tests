@@ -1,5 +1,5 @@
 import test_tabs { BrowserTab, becomes_true, css, open_tab, wait }
-import ./helpers { first_loads, hand, headline, loads, open_game, throw, wait_for_calm }
+import ./helpers { first_loads, hand, headline, loads, open_game, read_hint, throw, wait_for_calm }
 
 with test_tabs
 
@@ -47,12 +47,6 @@ test "a rival who is sent away while thinking never throws" {
   wait(10s)
   expect loads(tab) == first_loads and hand(tab) == ["flip-flop", "clog", "skate"]
   expect headline(tab) == "Red’s throw"
-}
-
-fn read_hint(tab: BrowserTab) -> Text {
-  tab.click("Hint")
-  expect becomes_true(10s, () => tab.count(css(".advice")) == 1)
-  tab.texts(css(".advice"))[0]
 }
 
 test "following the hints beats Wren in as many throws as they promise" {

@@ -1,9 +1,10 @@
 // The sentences that the page says about a game.
 import ./picture/tags { letter }
+import ./rules/bout { Bout, Site }
 import ./rules/forecast { Forecast }
-import ./rules/game { Game, Throw }
+import ./rules/game { Game, Throw, rounds }
 import ./rules/rivals { Prospect, Rival }
-import ./rules/shoes { Child, Kind }
+import ./rules/shoes { Child, Kind, has_pair }
 
 // Against a rival the first child is "you". Between friends, each goes by their color.
 pub data Voice { rival: Rival? }
@@ -112,4 +113,42 @@ pub table prospect(prospect: Prospect) -> Text {
   :wins_within(throws) => "This starts a sure win in {throws} throws."
   :open                => "No sure win is in sight, but this is safe for now."
   :bleak               => "It looks bad, but this holds out longest."
+}
+
+// Why a game is over, given its last throw.
+pub fn Voice.verdict(self, game: Game, throw: Throw) -> Text {
+  end = game.after(throw)
+  match end.outcome {
+    :playing => ""
+    :out_of_shoes => "Every shoe is up the tree, so it’s a draw."
+    :called_in => "{rounds} rounds have gone by with no pair down, so it’s a draw."
+    :won(child) if not has_pair(end.shoes, child.other()) =>
+      "{@does(child, "walk", "walks")} home in a matching pair."
+    :won(_) if is_dead_heat(game, throw) =>
+      "Both pairs landed together, and that goes against the thrower."
+    :won(child) => "{@whose(child)} pair landed just before the other."
+  }
+}
+
+fn is_dead_heat(game: Game, throw: Throw) -> Bool {
+  game.spills(throw).all(spill => has_pair(spill.shoes, :first) == has_pair(spill.shoes, :second))
+}
+
+pub fn title(site: Site) -> Text {
+  match site {
+    :puzzle(puzzle) => "{Int(puzzle) + 1}. {puzzle.title}"
+    :wild(deal) => "A wild {deal.species.name}"
+  }
+}
+
+pub fn goal(bout: Bout) -> Text {
+  pair = if bout.site.deal().pair_count == 1 {
+    "both of your sneakers"
+  } else {
+    "both sneakers or both wellies"
+  }
+
+  aim = "Overload branches to get {pair} down first."
+  :puzzle(puzzle) = bout.site else return aim
+  "{aim} {Voice { rival: bout.rival }.name(:first)} can do it in {puzzle.par} throws."
 }

@@ -22,3 +22,4 @@
   50% { translate: calc(var(--drift) * -0.4) 90px }
   to { translate: var(--drift) 190px; rotate: 420deg }
 }
+.dot { fill: var(--bright); stroke: #fff; stroke-width: 8 }

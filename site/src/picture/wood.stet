@@ -1,4 +1,5 @@
 // The tree itself: its leaves, its trunk and its branches.
+import ../rules/game { Game }
 import ../rules/species { Species }
 import ../rules/tree { Fork, Tree }
 import ./geometry { Point, bough, crotch, ground, middle, scatter }
@@ -15,18 +16,22 @@ pub view Wood(tree: Tree, species: Species, forks: [Point]) {
         </g>
       }
     }
-    for number, fork in tree.forks key number {
-      from = fork.parent.map(parent => forks[parent]) else crotch(fork)
-      // The leader carries on from the top of the trunk, so it starts as thick as that ends.
-      base = if fork.parent is none and fork.lane == 0 { 26.0 } else { 1.35 * girth(fork) }
-      <path class="bark" d={bough(from, forks[number], base, 0.8 * girth(fork))}/>
-    }
-    <Trunk
-      top={
-        tree.forks.filter(fork => fork.parent is none).map(fork => crotch(fork).y).min() else ground
-      }
-    />
+    <Boughs tree={tree} forks={forks}/>
   </g>
+}
+
+view Boughs(tree: Tree, forks: [Point]) {
+  for number, fork in tree.forks key number {
+    from = fork.parent.map(parent => forks[parent]) else crotch(fork)
+    // The leader carries on from the top of the trunk, so it starts as thick as that ends.
+    base = if fork.parent is none and fork.lane == 0 { 26.0 } else { 1.35 * girth(fork) }
+    <path class="bark" d={bough(from, forks[number], base, 0.8 * girth(fork))}/>
+  }
+  <Trunk
+    top={
+      tree.forks.filter(fork => fork.parent is none).map(fork => crotch(fork).y).min() else ground
+    }
+  />
 }
 
 // A stronger branch is thicker.
@@ -90,4 +95,23 @@ pub view FallingLeaves(species: Species, from: Point) {
       </g>
     }
   </g>
+}
+
+// A small picture of a whole game, with a dot for each shoe in the tree.
+pub view Sketch(game: Game, species: Species) {
+  live forks = game.tree.forks
+
+  <svg class="species-{species.name}" viewBox="0 0 800 770" aria-hidden="true">
+    for layer in 0..2 {
+      for number, fork in @forks key number {
+        at = geometry.unloaded(fork)
+        <circle class="leaves-{layer}" cx={at.x} cy={at.y} r={96 - 24 * layer}/>
+      }
+    }
+    <Boughs tree={game.tree} forks={@forks.map(fork => geometry.unloaded(fork))}/>
+    for number, shoe in game.shoes key number {
+      at = geometry.unloaded(@forks[shoe.fork else continue])
+      <circle class="dot child-{shoe.owner.name}" cx={at.x} cy={at.y} r="24"/>
+    }
+  </svg>
 }

@@ -1,4 +1,5 @@
 // One sitting at a tree. It's only the deal and the throws, from which all else is worked out.
+import json { Json }
 import ./deal { Deal }
 import ./game { Game, Throw }
 import ./orchard { Puzzle }
@@ -6,6 +7,7 @@ import ./rivals { Rival }
 import ./shoes { Child }
 
 pub type Site = puzzle(Puzzle) | wild(Deal)
+pub Site is Json
 
 pub fn Site.deal(self) -> Deal {
   match self {
@@ -14,7 +16,7 @@ pub fn Site.deal(self) -> Deal {
   }
 }
 
-pub data Bout {
+pub data Bout is Json {
   site: Site = :puzzle(:windfall),
   // Who throws for the second child, or none if a friend does.
   rival: Rival? = :pip,
@@ -36,6 +38,11 @@ pub fn Bout.replay(self) -> (List<Turn>, Game) {
   }
 
   (turns, game)
+}
+
+// The bout with one more throw. A saved one that was damaged loses the throws that didn't replay.
+pub fn Bout.followed_by(self, throw: Throw) -> Bout {
+  Bout { ..self, throws: @replay().0.map(turn => turn.throw) + [throw] }
 }
 
 // The bout as it was before a person's latest throw, and so before any reply to that.

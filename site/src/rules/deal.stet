@@ -1,4 +1,5 @@
 // Setting up a game from a seed: where the shoes are stuck, and how strong each branch is.
+import json { Json }
 import random
 import ./game { Game }
 import ./shoes { Child, Kind, Shoe }
@@ -14,7 +15,7 @@ const lowest_start = 255
 
 pub type PairCount = Int where 1 <= it <= 2
 
-pub data Deal { species: Species, pair_count: PairCount, seed: u32 }
+pub data Deal is Json { species: Species, pair_count: PairCount, seed: u32 }
 
 pub fn Deal.game(self) -> Game {
   var rng = random.new(@seed)

@@ -1,4 +1,5 @@
 // Taking turns, throwing, and winning.
+import json { Json }
 import ./cascade { Spill, cascade, is_at_rest, next_to_dip, only_fell, shoes_after }
 import ./shoes { Child, Shoe, has_ammunition, has_pair }
 import ./tree { Tree }
@@ -10,7 +11,7 @@ pub const reach = 480
 pub const rounds = 10
 pub const dusk: Int = 2 * rounds
 
-pub data Throw { shoe: Size, fork: Size }
+pub data Throw is Json { shoe: Size, fork: Size }
 
 pub type Outcome = playing | won(Child) | out_of_shoes | called_in
 

@@ -1,4 +1,5 @@
 // The games on offer: nine trees that were picked as puzzles, and any number of wild ones.
+import json { Json }
 import ./deal { Deal }
 import ./game { Game }
 import ./search { Search }
@@ -17,6 +18,8 @@ pub table Puzzle | title: Str          | par: Size | deal: Deal {
   thicket        | "The Thicket"       | 4         | dealt(:hawthorn, 2, 2450)
   grandfather    | "Grandfather Oak"   | 4         | dealt(:oak, 2, 5)
 }
+
+pub Puzzle is Json
 
 fn dealt(species: Species, pair_count: deal.PairCount, seed: u32) -> Deal {
   Deal { species, pair_count, seed }

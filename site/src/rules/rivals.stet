@@ -1,4 +1,5 @@
 // How the page chooses a throw, for a rival or as a hint.
+import json { Json }
 import random
 import ./game { Game, Throw }
 import ./search { Search, is_sure_to_win }
@@ -18,6 +19,11 @@ pub table Rival | label: Str | foresight: Foresight {
   mo            | "Mo"       | Foresight { attack: 2, defense: 1, whim: 4 }
   wren          | "Wren"     | Foresight { attack: 3, defense: 3, whim: 1 }
 }
+
+pub Rival is Json
+
+pub fn Rival.stars(self) -> Int { Int(self) + 1 }
+pub fn Rival.tougher(self) -> Rival? { Rival.all.get(Int(self) + 1) }
 
 pub const hint_foresight = Foresight { attack: 4, defense: 3, whim: 0 }
 

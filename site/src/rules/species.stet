@@ -1,13 +1,9 @@
 // The shapes of the trees. They're drawn by hand, so that each has limbs that overhang others.
+import json { Json }
 import ./tree { Fork }
 
-pub table Species | label: Str {
-  apple           | "apple"
-  cherry          | "cherry"
-  hawthorn        | "hawthorn"
-  maple           | "maple"
-  oak             | "oak"
-}
+pub type Species = apple | cherry | hawthorn | maple | oak
+pub Species is Json
 
 // A species' forks, from the lowest to the highest. A deal gives them their limits.
 pub fn Species.forks(self) -> List<Fork> {

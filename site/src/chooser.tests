@@ -1,0 +1,74 @@
+import test_tabs { BrowserTab, css, role }
+import ./helpers { first_loads, headline, loads, open_game, throw, win_by_hints }
+
+with test_tabs
+
+fn open_orchard(tab: BrowserTab) { tab.click(css(".choices button")) }
+
+fn choose(tab: BrowserTab, title: Str) {
+  open_orchard(tab)
+  tab.click(css(".plot b", text: title))
+}
+
+test "choosing another tree starts a game there, against the same rival" {
+  tab = open_game()
+  throw(tab, "clog", 'G')
+  choose(tab, "Grandfather Oak")
+  expect tab.count(role(:dialog)) == 0 and headline(tab) == "Red’s throw"
+  expect loads(tab) == "0/4 4/10 0/3 4/7 2/2 6/10 6/8 3/8 3/6 3/5 4/8 0/4 2/5 2/4 0/3"
+  expect tab.texts(css(".goal")) == [
+    "Overload branches to get both sneakers or both wellies down first. Red can do it in 4 throws.",
+  ]
+}
+
+test "choosing the tree that's being played keeps the game" {
+  tab = open_game()
+  throw(tab, "flip-flop", 'A')
+  choose(tab, "Windfall")
+  expect headline(tab) == "Blue’s throw"
+}
+
+test "a win earns stars that outlast a reload, and leads on to the next tree" {
+  tab = open_game(against: "vs Mo ★★")
+  win_by_hints(tab)
+  expect tab.texts(css(".ending p")) == ["★★", "You walk home in a matching pair."]
+  expect tab.is_visible("Try Wren here")
+  tab.click("Next tree")
+  tab.reload()
+  expect tab.is_visible("2. Blossom Time") and tab.value("Rival") == "mo"
+  open_orchard(tab)
+  expect tab.texts(css(".stars")) == ["★★☆"] + List<Text>.filled(8, "☆☆☆")
+}
+
+test "two tabs that win at the same time both keep their stars" {
+  (left, right) = (open_game(against: "vs Pip ★"), open_game(against: "vs Mo ★★"))
+  choose(right, "Blossom Time")
+  for tab in [left, right] { helpers.throw_as_hinted(tab) }
+  for tab in [left, right] { win_by_hints(tab) }
+  open_orchard(left)
+  expect left.texts(css(".stars"))[..3] == ["★☆☆", "★★☆", "☆☆☆"]
+}
+
+test "a game on a wild tree carries on after a reload" {
+  tab = open_game()
+  choose(tab, "A wild tree")
+  throw(tab, "flip-flop", 'A')
+  before = loads(tab)
+  tab.reload()
+  expect loads(tab) == before and before != first_loads and headline(tab) == "Blue’s throw"
+}
+
+test "a saved game that's damaged is played as far as it makes sense" {
+  tab = open_game()
+  throw(tab, "flip-flop", 'A')
+  throw(tab, "flip-flop", 'B')
+  saved = tab.stored(:local, "bout") else panic("the game wasn't saved")
+  tab.store(:local, "bout", saved.replace(`"fork":1`, `"fork":99`))
+  tab.reload()
+  tab.set_frame_rate(10)
+  throw(tab, "clog", 'B')
+  expect loads(tab) == "1/7 2/3 0/4 0/2 8/11 4/6 4/5 2/3 2/2"
+  tab.store(:local, "bout", "nonsense")
+  tab.reload()
+  expect loads(tab) == first_loads
+}

@@ -1,0 +1,5 @@
+.choices { display: flex; gap: 8px; margin-top: 8px }
+.choices button { flex: 1; justify-content: start; min-width: 0; padding-inline: 10px }
+.choices button span { overflow: hidden; text-overflow: ellipsis; white-space: nowrap }
+.choices select { flex: none; width: auto }
+.goal { margin: 10px 0 0; font-size: 0.9rem; line-height: 1.35 }
