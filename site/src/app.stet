@@ -1,12 +1,19 @@
+import widgets/tooltips
+import ./keys
 import ./masthead { Masthead }
 import ./panel { Panel }
 import ./play
 import ./scene { Scene }
 
 view Page() {
-  <main class="light" style.--dusk="{(100.0 * play.game.lateness()).round()}%">
+  <main
+    class="light"
+    style.--dusk="{(100.0 * play.game.lateness()).round()}%"
+    on.keydown={keys.press(event)}
+  >
     <Masthead/>
     <div class="stage"><Scene/></div>
     <Panel/>
+    <tooltips.Tooltips/>
   </main>
 }

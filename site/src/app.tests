@@ -1,4 +1,4 @@
-import test_tabs { css, wait }
+import test_tabs { css, role, wait }
 import ./helpers { first_loads, fork, hand, headline, loads, open_game, pick, throw }
 
 with test_tabs
@@ -77,4 +77,30 @@ test "starting over in the middle of a cascade leaves nothing of it" {
   tab.click("Start over")
   wait(5s)
   expect loads(tab) == first_loads and headline(tab) == "Red’s throw"
+}
+
+test "the rules open and close, and the keys do nothing behind them" {
+  tab = open_game()
+  throw(tab, "flip-flop", 'A')
+  tab.click("How to play")
+  expect tab.has_text(role(:dialog), "The first matching pair on the ground wins.")
+  tab.press("u")
+  tab.press("escape")
+  expect tab.count(role(:dialog)) == 0 and headline(tab) == "Blue’s throw"
+}
+
+test "S goes round the shoes, H gives a hint, and U undoes" {
+  tab = open_game()
+  tab.focus(fork('A'))
+  for shoe in ["clog", "skate", "flip-flop"] {
+    tab.press("s")
+    expect tab.texts(css(".story")) == ["Red’s {shoe} lands on A. Nothing dips."]
+  }
+
+  tab.press("h")
+  wait(1s)
+  expect tab.is_visible("This starts a sure win in 2 throws.")
+  throw(tab, "flip-flop", 'A')
+  tab.press("u")
+  expect loads(tab) == first_loads
 }

@@ -3,3 +3,6 @@
 .choices button span { overflow: hidden; text-overflow: ellipsis; white-space: nowrap }
 .choices select { flex: none; width: auto }
 .goal { margin: 10px 0 0; font-size: 0.9rem; line-height: 1.35 }
+.title { display: flex; align-items: center }
+.title h1 { flex: 1 }
+.title button { flex: none }

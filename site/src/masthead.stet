@@ -1,15 +1,27 @@
 // The title, and the choice of game.
 import icons { Icon }
 import ./chooser { Chooser }
+import ./help { Help }
 import ./play
 import ./rules/rivals { Rival }
 import ./words
 
 pub view Masthead() {
   var is_choosing = false
+  var is_learning = false
 
   <header class="masthead">
-    <h1>"Both Shoes Up the Tree"</h1>
+    <div class="title">
+      <h1>"Both Shoes Up the Tree"</h1>
+      <button
+        class="ghost icon"
+        aria-label="How to play"
+        data-tip="How to play"
+        on.click={@is_learning = true}
+      >
+        <Icon name={icons.circle_question_mark}/>
+      </button>
+    </div>
     <div class="choices">
       <button aria-haspopup="dialog" on.click={@is_choosing = true}>
         <Icon name={icons.trees}/><span>{words.title(play.bout.site)}</span>
@@ -27,5 +39,6 @@ pub view Masthead() {
     </div>
     <p class="goal">{words.goal(play.bout)}</p>
   </header>
+  if @is_learning { <Help on.close={@is_learning = false}/> }
   if @is_choosing { <Chooser on.close={@is_choosing = false}/> }
 }

@@ -69,6 +69,12 @@ pub fn pick(number: Size) {
   if can_pick(number) { @picked = number }
 }
 
+pub fn pick_next() {
+  ready = @shoe else return
+  at_hand = @game.throws().map(throw => throw.shoe)
+  pick(at_hand.first_where(number => number > ready) else at_hand[0])
+}
+
 pub fn point_at(fork: Size) { @pointed = fork }
 
 pub fn point_away_from(fork: Size) {

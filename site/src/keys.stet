@@ -1,0 +1,22 @@
+// The keyboard's shortcuts.
+import widgets/shortcuts { Command }
+import ./play
+
+pub type Shortcut = next_shoe | hint | undo
+
+pub const commands: List<Command<Shortcut>> = [
+  Command { id: :next_shoe, label: "Pick the next shoe", keys: "s" },
+  Command { id: :hint, label: "Ask for a hint", keys: "h" },
+  Command { id: :undo, label: "Undo a throw", keys: "u" },
+]
+
+var listener = shortcuts.Listener()
+
+pub fn press(key: KeyEvent) {
+  shortcut = @listener.press(key, commands) else return
+  match shortcut {
+    :next_shoe => play.pick_next()
+    :hint => play.ask_for_hint()
+    :undo => play.take_back()
+  }
+}
