@@ -104,3 +104,11 @@ test "S goes round the shoes, H gives a hint, and U undoes" {
   tab.press("u")
   expect loads(tab) == first_loads
 }
+
+test "sound stays off after a reload, and a game plays to its end with it on" {
+  tab = open_game(against: "vs Pip ★")
+  tab.reload()
+  tab.set_frame_rate(10)
+  tab.click("Turn sound on")
+  helpers.win_by_hints(tab)
+}

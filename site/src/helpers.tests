@@ -12,10 +12,11 @@
 //                 B3 --- | --- A7
 import test_tabs { BrowserTab, becomes_true, css, open_tab }
 
-// Every frame costs a test some time, so this asks for few.
+// Every frame costs a test some time, so this asks for few. Sound would need Chromium.
 pub fn open_game(against: Str = "vs a friend") -> BrowserTab {
   tab = open_tab("/")
   tab.set_frame_rate(10)
+  if tab.is_visible("Turn sound off") { tab.click("Turn sound off") }
   tab.type("Rival", against)
   tab
 }

@@ -4,15 +4,25 @@ import ./chooser { Chooser }
 import ./help { Help }
 import ./play
 import ./rules/rivals { Rival }
+import ./sounds
 import ./words
 
 pub view Masthead() {
   var is_choosing = false
   var is_learning = false
+  live sound_label = if sounds.is_muted { "Turn sound on" } else { "Turn sound off" }
 
   <header class="masthead">
     <div class="title">
       <h1>"Both Shoes Up the Tree"</h1>
+      <button
+        class="ghost icon"
+        aria-label={@sound_label}
+        data-tip={@sound_label}
+        on.click={sounds.toggle()}
+      >
+        <Icon name={if sounds.is_muted { icons.volume_x } else { icons.volume_2 }}/>
+      </button>
       <button
         class="ghost icon"
         aria-label="How to play"

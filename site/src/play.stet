@@ -8,6 +8,7 @@ import ./rules/game { Throw }
 import ./rules/orchard
 import ./rules/rivals { Advice, Foresight, Rival }
 import ./rules/trophies { Trophies }
+import ./sounds
 import ./words { Voice }
 
 pub live trophies = storage.slot("trophies", Trophies())
@@ -128,12 +129,16 @@ task play_out_throw {
   @shaken = []
   for beat in film.beats(@game, throw) {
     if beat.motion is :dip(branch) { @shaken.push(branch) }
+    sounds.accompany(beat.motion)
     await show(beat)
   }
 
   next = @bout.followed_by(throw)
   move_on_to(next)
-  if @game.outcome != :playing { @trophies.change(it => it.award(next)) }
+  if @game.outcome != :playing {
+    @trophies.change(it => it.award(next))
+    sounds.finish(@game.outcome is :won(child) and next.is_person(child))
+  }
 }
 
 fn show(beat: film.Beat) {
