@@ -34,14 +34,14 @@ main {
 
 .scene { display: block; width: 100%; max-height: 66dvh; overflow: visible; user-select: none }
 
-.masthead { grid-area: masthead; padding: 8px 14px; background: var(--paper) }
+.masthead { grid-area: masthead; padding: 2px 14px 8px; background: var(--paper) }
 .masthead h1 { margin: 0; font-size: 1.1rem; line-height: 1.1 }
 .panel { grid-area: panel; padding: 12px 14px; background: var(--paper) }
 
 /* In a wide window, the field fills it, and the title and controls are a card on the right. */
-@media (min-width: 640px) and (min-aspect-ratio: 6 / 5) {
+@media (min-width: 700px) and (min-aspect-ratio: 6 / 5) {
   main {
-    --card-width: clamp(310px, 28vw, 390px);
+    --card-width: clamp(360px, 28vw, 400px);
     grid-template: ". masthead" auto ". panel" minmax(0, 1fr) / minmax(0, 1fr) var(--card-width);
     height: 100dvh;
   }
@@ -51,7 +51,7 @@ main {
 
   .masthead, .panel { z-index: 1; margin-right: 18px; box-shadow: 0 12px 24px -8px #1d3a2a55 }
   .masthead { margin-top: 18px; padding: 20px 20px 14px; border-radius: 20px 20px 0 0 }
-  .masthead h1 { font-size: 1.7rem }
+  .masthead h1 { font-size: clamp(1.3rem, 1.75vw, 1.5rem) }
 
   .panel {
     align-self: start;
@@ -61,6 +61,12 @@ main {
     border-top: 2px dashed var(--edge);
     border-radius: 0 0 20px 20px;
   }
+}
+
+/* A phone on its side has no height to spare. */
+@media (min-width: 700px) and (max-height: 480px) {
+  .masthead { margin-top: 8px; padding: 4px 14px 8px }
+  .panel { max-height: calc(100% - 8px); padding: 8px 14px }
 }
 
 .child-first { --bright: #ee5a41; --deep: #a12c1b; --pale: #ffe6db }

@@ -99,7 +99,7 @@ test "S goes round the shoes, H gives a hint, and U undoes" {
 
   tab.press("h")
   wait(1s)
-  expect tab.is_visible("This starts a sure win in 2 throws.")
+  expect tab.is_visible("A sure win in 2 throws:")
   throw(tab, "flip-flop", 'A')
   tab.press("u")
   expect loads(tab) == first_loads
@@ -111,4 +111,17 @@ test "sound stays off after a reload, and a game plays to its end with it on" {
   tab.set_frame_rate(10)
   tab.click("Turn sound on")
   helpers.win_by_hints(tab)
+}
+
+test "the page fits a phone, with the whole tree and the shoes to throw in view" {
+  tab = open_game()
+  tab.resize(each(320, 390), 700)
+  expect not tab.overflows_horizontally(css("html"))
+  shoes = tab.bounding_box(css(".hand"))
+  expect shoes.y + shoes.height <= 700.0
+}
+
+test "nothing that a person might do at random breaks it" {
+  set_time_limit(120s)
+  open_game(against: "vs Pip ★").run_random_steps(60)
 }

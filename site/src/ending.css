@@ -1,5 +1,6 @@
 .ending { display: grid; gap: 10px; padding: 14px; border-radius: var(--radius); background: var(--sand); text-align: center }
 .ending p { margin: 0 }
+button:not(.primary) { background: #fff }
 .row { justify-content: center }
 .prize { color: #e8a200; font-size: 2.6rem; line-height: 1; letter-spacing: 4px }
 

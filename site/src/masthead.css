@@ -1,8 +1,12 @@
 .choices { display: flex; gap: 8px; margin-top: 8px }
-.choices button { flex: 1; justify-content: start; min-width: 0; padding-inline: 10px }
-.choices button span { overflow: hidden; text-overflow: ellipsis; white-space: nowrap }
+.choices button { flex: 1; justify-content: start; min-width: 0; gap: 5px; padding-inline: 8px; border: 1px solid var(--input); background: #fff }
+.choices button span { flex: 1; text-align: start; overflow: hidden; text-overflow: ellipsis; white-space: nowrap }
 .choices select { flex: none; width: auto }
 .goal { margin: 10px 0 0; font-size: 0.9rem; line-height: 1.35 }
 .title { display: flex; align-items: center }
 .title h1 { flex: 1 }
-.title button { flex: none }
+.title button { flex: none; width: 2rem; min-width: 0; padding: 0 }
+
+@media (max-height: 480px) {
+  .goal { display: none }
+}

@@ -34,7 +34,9 @@ pub view Masthead() {
     </div>
     <div class="choices">
       <button aria-haspopup="dialog" on.click={@is_choosing = true}>
-        <Icon name={icons.trees}/><span>{words.title(play.bout.site)}</span>
+        <Icon name={icons.trees}/>
+        <span>{words.title(play.bout.site)}</span>
+        <Icon name={icons.chevron_down}/>
       </button>
       <select
         aria-label="Rival"

@@ -59,3 +59,14 @@
 .diary li { margin: 0 0 6px }
 .diary li + li { color: var(--muted-foreground) }
 .diary li::marker { color: var(--deep); font-weight: 700 }
+
+.tools button { background: var(--sand) }
+.tools button:hover:enabled { background: var(--edge) }
+
+@media (max-width: 699px), (max-height: 620px) {
+  .panel { gap: 8px }
+  .turn h2 { font-size: 1.15rem }
+  .hand button { height: 60px; font-size: 0.7rem }
+  .hand svg { height: 34px }
+  .outlook { min-height: 6.2rem; font-size: 0.82rem }
+}

@@ -73,7 +73,7 @@ view Outlook() {
       <p class="muted">"{play.voice.name(:second)} is sizing up the tree…"</p>
     } else {
       <p class="muted">
-        "Pick a shoe, then point at a fork to see what would fall. A throw at a fork with a purple ring sets off a spill."
+        "Each tag is a branch’s load and its limit. Pick a shoe and aim at a fork to see what would fall. A purple ring means a spill."
       </p>
     }
   </div>

@@ -17,7 +17,8 @@ test "a first visit is against Pip, on your throw" {
 test "no rival sets off the cascade that would complete your pair" {
   tab = open_game(against: each("vs Pip ★", "vs Mo ★★", "vs Wren ★★★"))
   throw(tab, "clog", 'G')
-  expect diary(tab) == ["Your clog lands on G. G dips, then B. You get back a clog and a sneaker."]
+  expect diary(tab)
+    == ["Your clog lands on G. Branch G dips, then B. You get back a clog and a sneaker."]
   wait_for_reply(tab)
   expect headline(tab) == "Your throw"
 }
@@ -51,11 +52,11 @@ test "a rival who is sent away while thinking never throws" {
 
 test "following the hints beats Wren in as many throws as they promise" {
   tab = open_game(against: "vs Wren ★★★")
-  expect read_hint(tab) == "This starts a sure win in 2 throws."
+  expect read_hint(tab) == "A sure win in 2 throws:"
   tab.click(css(".fork[aria-current=true]"))
   wait_for_calm(tab)
   wait_for_reply(tab)
-  expect read_hint(tab) == "Here’s the one."
+  expect read_hint(tab) == "Here’s the one:"
   tab.click(css(".fork[aria-current=true]"))
   wait_for_calm(tab)
   expect headline(tab) == "You win!" and diary(tab).size == 3

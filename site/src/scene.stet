@@ -98,29 +98,23 @@ view Fork(fork: Size, at: Point, load: Int) {
     on.keydown.space.prevent={play.throw_at(fork)}
   >
     <rect class="target" x={at.x - 52.0} y={at.y - 36.0} width="104" height="112" rx="24"/>
-    if @would_spill or @is_aimed_at or play.hinted_throw?.fork == fork {
-      <rect
-        class="glow"
-        class.spills={@would_spill}
-        x={at.x - 39.0}
-        y={at.y - 22.0}
-        width="78"
-        height="44"
-        rx="22"
-      />
-    }
+    if play.hinted_throw?.fork == fork { <circle class="beacon" cx={at.x} cy={at.y} r="50"/> }
     <Tag
       fork={fork}
       at={at}
       load={load}
       limit={play.game.tree.forks[fork].limit}
       is_in_reach={@is_in_reach}
+      ring={if @would_spill { :spills } else if @is_aimed_at { :aimed } else { :plain }}
     />
   </g>
 }
 
 view Shoes(now: Pose) {
   <g aria-hidden="true">
+    for number in play.game.winning_shoes() {
+      <circle class="sparkle" cx={now.spots[number].at.x} cy={now.spots[number].at.y} r="36"/>
+    }
     for number, spot in now.spots key number {
       home = pose.home(now.shoes, number)
       if spot.at != home { <Gap shoe={now.shoes[number]} at={home}/> }

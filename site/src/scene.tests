@@ -11,8 +11,8 @@ test "pointing at a fork shows the cascade, and changes nothing" {
   pick(tab, "clog")
   tab.hover(fork('G'))
   expect story(tab)
-    == ["Red’s clog lands on G. G dips, then B. Red gets back a clog and a sneaker."]
-  expect tab.texts(css(".change")) == ["4 dips!", "→ 6", "6 dips!", "→ 0"]
+    == ["Red’s clog lands on G. Branch G dips, then B. Red gets back a clog and a sneaker."]
+  expect tab.texts(css(".change")) == ["dips at 4", "→ 6", "dips at 6", "→ 0"]
   expect tab.count(css(".drop")) == 3 and tab.count(css(".ghost-shoe")) == 3
   expect loads(tab) == first_loads
   tab.hover(css("h1"))
@@ -30,7 +30,7 @@ test "a throw that spills nothing shows the loads that it would add" {
 fn ringed(tab: BrowserTab) -> Text {
   var letters = ""
   for number in 0..9 {
-    if tab.count(css("#fork-{number} .spills")) == 1 { letters.add("{tags.letter(number)}") }
+    if tab.count(css("#fork-{number} .ring-spills")) == 1 { letters.add("{tags.letter(number)}") }
   }
 
   letters
@@ -51,7 +51,7 @@ test "the forecast says when a throw wins, and when it would hand over the win" 
   pick(tab, "skate")
   tab.hover(fork('F'))
   expect story(tab) == [
-    "Blue’s skate lands on F. F dips, then A. Blue gets back a sneaker and a skate. Red gets back a sneaker.",
+    "Blue’s skate lands on F. Branch F dips, then A. Blue gets back a sneaker and a skate. Red gets back a sneaker.",
   ]
   expect tab.texts(css(".stakes")) == ["Careful! This throw gives Red the win."]
   throw(tab, "flip-flop", 'D')
@@ -60,7 +60,7 @@ test "the forecast says when a throw wins, and when it would hand over the win" 
   expect tab.texts(css(".stakes")) == ["That’s a pair. This throw wins!"]
   expect tab.texts(css(".diary li")) == [
     "Blue’s flip-flop lands on D. Nothing dips.",
-    "Red’s clog lands on G. G dips, then B. Red gets back a clog and a sneaker.",
+    "Red’s clog lands on G. Branch G dips, then B. Red gets back a clog and a sneaker.",
   ]
 }
 

@@ -59,7 +59,7 @@ fn list(items: [Text]) -> Text {
   if items.size == 1 { last } else { "{items[..items.size - 1].join(", ")} and {last}" }
 }
 
-// A throw and all that comes of it, as in "Red’s clog lands on G. G dips, then B. Red gets back…".
+// A throw and all that comes of it, as in "Red’s clog lands on G. Branch G dips, then B. Red…".
 pub fn Voice.story(self, game: Game, throw: Throw) -> Text {
   forecast = Forecast.of(game, throw)
   shoe = game.shoes[throw.shoe]
@@ -87,8 +87,8 @@ fn dips(forecast: Forecast) -> Text {
   branches = forecast.dips.map(dip => "{letter(dip.branch)}")
   match branches {
     [] => "Nothing dips."
-    [only] => "{only} dips."
-    else => "{branches[0]} dips, then {branches[1..].join(", then ")}."
+    [only] => "Branch {only} dips."
+    else => "Branch {branches[0]} dips, then {branches[1..].join(", then ")}."
   }
 }
 
@@ -109,10 +109,10 @@ pub fn Voice.stakes(self, game: Game, throw: Throw) -> Text? {
 }
 
 pub table prospect(prospect: Prospect) -> Text {
-  :wins_within(1)      => "Here’s the one."
-  :wins_within(throws) => "This starts a sure win in {throws} throws."
-  :open                => "No sure win is in sight, but this is safe for now."
-  :bleak               => "It looks bad, but this holds out longest."
+  :wins_within(1)      => "Here’s the one:"
+  :wins_within(throws) => "A sure win in {throws} throws:"
+  :open                => "No win in sight, but safe for now:"
+  :bleak               => "Bleak, but this holds out longest:"
 }
 
 // Why a game is over, given its last throw.
@@ -142,13 +142,9 @@ pub fn title(site: Site) -> Text {
 }
 
 pub fn goal(bout: Bout) -> Text {
-  pair = if bout.site.deal().pair_count == 1 {
-    "both of your sneakers"
-  } else {
-    "both sneakers or both wellies"
-  }
-
-  aim = "Overload branches to get {pair} down first."
+  own = if bout.rival is none { "your" } else { "your red" }
+  pair = if bout.site.deal().pair_count == 1 { "sneakers" } else { "sneakers or wellies" }
+  aim = "Overload branches to get both {own} {pair} down first."
   :puzzle(puzzle) = bout.site else return aim
-  "{aim} {Voice { rival: bout.rival }.name(:first)} can do it in {puzzle.par} throws."
+  "{aim} Perfect play takes {puzzle.par} throws."
 }

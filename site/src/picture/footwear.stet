@@ -41,10 +41,11 @@ pub view PlacedShoe(shoe: Shoe, spot: Spot, ...g) {
   </g>
 }
 
-// This is under a shoe that stands, and beside one that hangs. Each child's has its own shape.
+// This is under a shoe that stands, and by the heel of one that hangs. Each child's has its own
+// shape.
 pub view Weight(shoe: Shoe, spot: Spot) {
   live lean = (spot.tilt / pose.hanging_tilt).clamp(0.0, 1.0)
-  live at = spot.at.moved(19.0 * @lean * facing(shoe.owner), mix(24.0, -9.0, @lean))
+  live at = spot.at.moved(-16.0 * @lean * facing(shoe.owner), mix(24.0, 16.0, @lean))
 
   <g class="weight child-{shoe.owner.name}" transform="translate({@at.svg()})">
     <rect

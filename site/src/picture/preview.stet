@@ -54,7 +54,7 @@ pub view Changes(game: Game, forecast: Forecast, forks: [Point]) {
   <g aria-hidden="true">
     for branch, at in forks key branch {
       if forecast.dips.first_where(dip => dip.branch == branch) is some(dip) {
-        <Change at={at} text="{dip.load} dips!" is_dip={true}/>
+        <Change at={at} text="dips at {dip.load}" is_dip={true}/>
       } else if @after[branch] != @before[branch] {
         <Change at={at} text="→ {@after[branch]}" is_dip={false}/>
       }
@@ -63,7 +63,7 @@ pub view Changes(game: Game, forecast: Forecast, forks: [Point]) {
 }
 
 view Change(at: Point, text: Str, is_dip: Bool) {
-  live width = 14.0 + 9.5 * F64(text.char_count())
+  live width = 16.0 + 8.4 * F64(text.char_count())
 
   <g class="change" class.dip={is_dip} transform="translate({at.moved(-18.0, -41.0).svg()})">
     <rect width={@width} height="25" rx="8"/>

@@ -1,4 +1,6 @@
 text { text-anchor: middle; font-weight: 700 }
+.ring-aimed { fill: #fff8; stroke: #fff; stroke-width: 3 }
+.ring-spills { fill: #fff; stroke: var(--strain); stroke-width: 5 }
 .plate { fill: #fff }
 .gauge { fill: #ffeab0; transition: clip-path 0.25s }
 .rim { fill: none; stroke: var(--ink); stroke-width: 2.5 }
@@ -15,3 +17,8 @@ text { text-anchor: middle; font-weight: 700 }
 .full .gauge { fill: #ffc53d }
 .over .gauge { fill: var(--strain) }
 .over .load { fill: #fff }
+
+/* The whole tree is small on a phone, but its numbers have to stay easy to read. */
+@media (max-width: 520px) {
+  .tag { scale: 1.18 }
+}

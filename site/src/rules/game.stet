@@ -66,6 +66,17 @@ pub fn Game.can_reach(self, fork: Size) -> Bool {
 
 pub fn Game.allows(self, throw: Throw) -> Bool { @can_throw(throw.shoe) and @can_reach(throw.fork) }
 
+// The winner's shoes that are on the ground with their mates.
+pub fn Game.winning_shoes(self) -> List<Size> {
+  var numbers = List<Size>()
+  for number, shoe in @shoes {
+    is_paired = shoe.is_down() and @shoes.count(other => other == shoe) > 1
+    if is_paired and @outcome == :won(shoe.owner) { numbers.push(number) }
+  }
+
+  numbers
+}
+
 // Every throw that's allowed.
 pub fn Game.throws(self) -> List<Throw> {
   claim every throw in result { @allows(throw) }

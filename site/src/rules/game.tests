@@ -24,6 +24,7 @@ test "a pair wins, even if its shoes came down at different times" {
   game = game_of([mine(:skate), mine(:sneaker), mine(:sneaker, c), theirs(:clog)])
   won = game.after(Throw { shoe: 0, fork: c })
   expect won.outcome == :won(:first)
+  expect won.winning_shoes() == [1, 2] and game.winning_shoes().is_empty()
   expect won.throws().is_empty()
 }
 

@@ -7,16 +7,16 @@ import ./species { Species }
 
 // The first child can be sure to win each of these in `par` throws, and in no fewer. The seeds were
 // picked for having few good openings, and cascades that are worth watching.
-pub table Puzzle | title: Str          | par: Size | deal: Deal {
-  windfall       | "Windfall"          | 2         | dealt(:apple, 1, 25)
-  blossom        | "Blossom Time"      | 2         | dealt(:cherry, 1, 53)
-  wellies        | "Wellies Too"       | 2         | dealt(:maple, 2, 49)
-  leaning        | "The Leaning Thorn" | 3         | dealt(:hawthorn, 1, 301)
-  acorns         | "Acorn Ladder"      | 3         | dealt(:oak, 1, 67)
-  bumper         | "Bumper Crop"       | 3         | dealt(:apple, 2, 654)
-  golden         | "Golden Hour"       | 3         | dealt(:maple, 2, 556)
-  thicket        | "The Thicket"       | 4         | dealt(:hawthorn, 2, 2450)
-  grandfather    | "Grandfather Oak"   | 4         | dealt(:oak, 2, 5)
+pub table Puzzle | title: Str        | par: Size | deal: Deal {
+  windfall       | "Windfall"        | 2         | dealt(:apple, 1, 25)
+  blossom        | "Blossom Time"    | 2         | dealt(:cherry, 1, 53)
+  wellies        | "Wellies Too"     | 2         | dealt(:maple, 2, 49)
+  leaning        | "Leaning Thorn"   | 3         | dealt(:hawthorn, 1, 301)
+  acorns         | "Acorn Ladder"    | 3         | dealt(:oak, 1, 67)
+  bumper         | "Bumper Crop"     | 3         | dealt(:apple, 2, 654)
+  golden         | "Golden Hour"     | 3         | dealt(:maple, 2, 556)
+  thicket        | "The Thicket"     | 4         | dealt(:hawthorn, 2, 2450)
+  grandfather    | "Grandfather Oak" | 4         | dealt(:oak, 2, 5)
 }
 
 pub Puzzle is Json
