@@ -113,6 +113,9 @@ task find_hint {
   @picked = advice.throw.shoe
   @pointed = none
   @hint = :given(advice)
+
+  // Enter throws at the fork that has the focus, which should be the one that's forecast.
+  Window.focus("fork-{advice.throw.fork}")
 }
 
 // A deep search can take seconds, so it runs on another core if the browser has one to offer.

@@ -94,3 +94,14 @@ test "between friends, Undo takes back one throw, which may still be in the air"
   tab.click("Undo")
   expect loads(tab) == "1/7 0/3 0/4 0/2 8/11 4/6 4/5 2/3 2/2" and headline(tab) == "Blue’s throw"
 }
+
+test "after a hint by the keyboard, Enter makes the hinted throw" {
+  tab = open_game()
+  tab.focus(helpers.fork('A'))
+  tab.press("h")
+  wait(1s)
+  hinted = tab.texts(css(".story"))
+  tab.press("enter")
+  wait_for_calm(tab)
+  expect diary(tab) == hinted
+}

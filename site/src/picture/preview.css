@@ -10,7 +10,7 @@ path { fill: none; stroke-linecap: round; stroke-linejoin: round }
 .dip rect { fill: var(--strain) }
 
 @media (prefers-reduced-motion: no-preference) {
-  .trail { animation: march 0.5s linear infinite }
+  .trail { animation: march 0.5s linear 10 }
 }
 
 @keyframes march { to { stroke-dashoffset: -10.1 } }
