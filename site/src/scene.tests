@@ -96,3 +96,22 @@ test "a shoe can be picked from the thrower's blanket, and not from the other" {
   tab.click(css("#shoe-6"))
   expect tab.texts(css(".hand [aria-pressed=true] span")) == ["skate"]
 }
+
+// The fork whose tag is just above a shoe on the screen.
+fn fork_above(tab: BrowserTab, shoe: Int) -> Int? {
+  box = tab.bounding_box(css("#shoe-{shoe}"))
+  tab.bounding_boxes(css(".plate")).find_where(tag => {
+    (tag.x + tag.width / 2.0 - box.x - box.width / 2.0).abs() < tag.width / 2.0
+      and 0.0 < box.y - tag.y < 2.0 * tag.height
+  })
+}
+
+test "each shoe is drawn under the fork that holds it" {
+  tab = open_game()
+  throw(tab, "skate", 'E')
+  throw(tab, "flip-flop", 'B')
+
+  // Red's sneakers are on A and B, Blue's flip-flop is on B, and a blue sneaker is on C.
+  expect List.filled_by(10, shoe => fork_above(tab, shoe))
+    == [none, none, none, 0, 1, 1, none, none, none, 2]
+}

@@ -3,6 +3,7 @@ import json { Json }
 import random
 import ./game { Game, Throw }
 import ./search { Search, is_sure_to_win }
+import ./shoes { Child }
 import ./taste
 
 pub data Foresight {
@@ -32,17 +33,22 @@ pub type Prospect = wins_within(Size) | open | bleak
 
 pub data Advice { throw: Throw, prospect: Prospect }
 
-pub fn wins_at_once(game: Game, throw: Throw) -> Bool {
+fn wins_at_once(game: Game, throw: Throw) -> Bool {
   require game.allows(throw)
 
   game.after(throw).outcome == :won(game.thrower())
 }
 
 // Whether a throw's cascade hands the game to the other child.
-pub fn backfires(game: Game, throw: Throw) -> Bool {
+fn backfires(game: Game, throw: Throw) -> Bool {
   require game.allows(throw)
+  claim result == is_lost_by(game.thrower(), game.after(throw))
 
   game.after(throw).outcome == :won(game.thrower().other())
+}
+
+spec fn is_lost_by(child: Child, game: Game) -> Bool {
+  game.outcome is :won(winner) and winner != child
 }
 
 // Returns none if there's no throw to make.
@@ -53,17 +59,17 @@ pub fn advise(game: Game, foresight: Foresight, seed: Int) -> Advice? {
 
   claim if result is some(advice) { game.allows(advice.throw) }
 
-  // It never completes the other child's pair first, unless every throw would.
-  claim if result is some(advice) and backfires(game, advice.throw) {
+  // It never hands the game to the other child, unless every throw would.
+  claim if result is some(advice) and is_lost_by(game.thrower(), game.after(advice.throw)) {
     every throw: Throw {
-      if game.allows(throw) { backfires(game, throw) }
+      if game.allows(throw) { is_lost_by(game.thrower(), game.after(throw)) }
     }
   }
 
   // It never passes up a throw that wins.
-  claim if result is some(advice) and not wins_at_once(game, advice.throw) {
+  claim if result is some(advice) and game.after(advice.throw).outcome != :won(game.thrower()) {
     every throw: Throw {
-      if game.allows(throw) { not wins_at_once(game, throw) }
+      if game.allows(throw) { game.after(throw).outcome != :won(game.thrower()) }
     }
   }
 
@@ -79,6 +85,7 @@ pub fn advise(game: Game, foresight: Foresight, seed: Int) -> Advice? {
   }
 
   safe = ranked.filter(throw => not backfires(game, throw))
+  prove every throw in safe { not is_lost_by(game.thrower(), game.after(throw)) }
   if safe.is_empty() { return Advice { throw: favorite, prospect: :bleak } }
   attack(game, safe, foresight.attack) else defend(game, safe, foresight.defense)
 }
