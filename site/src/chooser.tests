@@ -17,7 +17,7 @@ test "choosing another tree starts a game there, against the same rival" {
   expect tab.count(role(:dialog)) == 0 and headline(tab) == "Red’s throw"
   expect loads(tab) == "0/4 4/10 0/3 4/7 2/2 6/10 6/8 3/8 3/6 3/5 4/8 0/4 2/5 2/4 0/3"
   expect tab.texts(css(".goal")) == [
-    "Overload branches to get both your sneakers or wellies down first. Perfect play takes 4 throws.",
+    "Overload branches to get both your sneakers or wellies down first. A sure win takes 4 throws.",
   ]
 }
 

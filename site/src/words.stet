@@ -146,5 +146,5 @@ pub fn goal(bout: Bout) -> Text {
   pair = if bout.site.deal().pair_count == 1 { "sneakers" } else { "sneakers or wellies" }
   aim = "Overload branches to get both {own} {pair} down first."
   :puzzle(puzzle) = bout.site else return aim
-  "{aim} Perfect play takes {puzzle.par} throws."
+  "{aim} A sure win takes {puzzle.par} throws."
 }

@@ -4,7 +4,7 @@ import ./geometry { ground, mix, scatter }
 // The sun sinks as `lateness` goes from 0 to 1.
 pub view Backdrop(lateness: F64) {
   <g aria-hidden="true">
-    <g class="sun" style.translate="{mix(735.0, 790.0, lateness)}px {mix(70.0, 590.0, lateness)}px">
+    <g class="sun" style.translate="{mix(745.0, 860.0, lateness)}px {mix(70.0, 590.0, lateness)}px">
       <circle r="72" opacity="0.18"/>
       <circle r="54" opacity="0.3"/>
       <circle r="38"/>
