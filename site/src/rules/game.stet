@@ -130,12 +130,12 @@ pub fn Game.after(self, throw: Throw) -> Game {
   lodged = @lodged(throw)
   spills = cascade(@tree, lodged)
   shoes = shoes_after(lodged, spills, spills.size)
+
+  // A pair that has landed is still there when the cascade is over.
   prove every step in spills {
     every child: Child {
       if has_pair(step.shoes, child) { has_pair(shoes, child) }
     }
-  } by {
-    a_pair_stays_down(@tree, step.shoes, shoes)
   }
 
   turns_taken = @turns_taken + if has_ammunition(shoes, @thrower().other()) { 1 } else { 2 }
@@ -175,11 +175,4 @@ pub fn first_with_pair(spills: [Spill], thrower: Child) -> Child? {
   }
 
   none
-}
-
-proof fn a_pair_stays_down(tree: Tree, before: [Shoe], after: [Shoe]) {
-  require only_fell(tree, before, after)
-  claim every child: Child {
-    if has_pair(before, child) { has_pair(after, child) }
-  }
 }

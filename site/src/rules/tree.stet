@@ -56,6 +56,7 @@ pub fn Tree.loads(self, shoes: [Shoe]) -> List<Int> {
 
   var loads = List.filled(@forks.size, 0)
   for at, shoe in shoes {
+    // The loads are right for the shoes that have been counted so far.
     invariant every b in 0..@forks.size { loads[b] == weight_beyond(self, shoes[..at], b) }
 
     spec before = loads
