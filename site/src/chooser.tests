@@ -1,4 +1,4 @@
-import test_tabs { BrowserTab, css, role }
+import test_tabs { BrowserTab, becomes_true, css, role }
 import ./helpers { first_loads, headline, loads, open_game, throw, win_by_hints }
 
 with test_tabs
@@ -71,4 +71,28 @@ test "a saved game that's damaged is played as far as it makes sense" {
   tab.store(:local, "bout", "nonsense")
   tab.reload()
   expect loads(tab) == first_loads
+}
+
+test "the orchard says how many throws each puzzle takes" {
+  tab = open_game()
+  open_orchard(tab)
+  expect tab.texts(css(".plot small"))[..9]
+    == [2, 2, 2, 3, 3, 3, 3, 4, 4].map(par => "Win in {par}")
+}
+
+test "leaves that a large tree was shedding don't follow to a small one" {
+  tab = open_game()
+  choose(tab, "Grandfather Oak")
+  throw(tab, "skate", 'J')
+  expect tab.count(css(".loose-leaf")) > 0
+  choose(tab, "Windfall")
+  expect loads(tab) == first_loads and tab.count(css(".loose-leaf")) == 0
+}
+
+test "Wren starts on a win that's three throws away, which Pip wouldn't see" {
+  tab = open_game(against: "vs Wren ★★★")
+  choose(tab, "Leaning Thorn")
+  throw(tab, "flip-flop", 'A')
+  expect becomes_true(20s, () => tab.count(css(".diary li")) == 2)
+  expect tab.texts(css(".diary li"))[0].starts_with("Wren’s skate lands on F.")
 }

@@ -115,3 +115,37 @@ test "each shoe is drawn under the fork that holds it" {
   expect List.filled_by(10, shoe => fork_above(tab, shoe))
     == [none, none, none, 0, 1, 1, none, none, none, 2]
 }
+
+test "a forecast draws each ghost where its shoe then comes to rest" {
+  tab = open_game()
+  pick(tab, "skate")
+  tab.hover(fork('E'))
+
+  // The first three ghosts are the skate's and the red sneakers', which stop on A and B.
+  ghosts = tab.bounding_boxes(css(".ghost-shoe"))
+  throw(tab, "skate", 'E')
+  for (ghost, shoe) in [(1, 3), (2, 4)] {
+    real = tab.bounding_box(css("#shoe-{shoe}"))
+    expect ghosts[ghost].x.is_near(real.x, 1.0) and ghosts[ghost].y.is_near(real.y, 1.0)
+  }
+}
+
+test "each twig is drawn from its parent's fork to its own" {
+  tab = open_game()
+  (tags_drawn, boughs) = (tab.bounding_boxes(css(".plate")), tab.bounding_boxes(css(".bark")))
+  for (twig, parent) in [(2, 0), (3, 1), (5, 4), (6, 4), (7, 5), (8, 6)] {
+    (tip, base, bough) = (tags_drawn[twig], tags_drawn[parent], boughs[twig])
+    expect tip.y < bough.y < tip.y + tip.height
+    expect base.y < bough.y + bough.height < base.y + base.height
+  }
+}
+
+test "the tags mark what's out of reach, what's full and what's overloaded" {
+  tab = open_game()
+  expect tab.texts(css(".high .letter")) == ["H", "I"]
+  expect tab.texts(css(".full .letter")) == ["I"] and tab.count(css(".over")) == 0
+  pick(tab, "clog")
+  tab.click(fork('G'))
+  wait(1200ms)
+  expect tab.texts(css(".over .letter")) == ["G"]
+}
