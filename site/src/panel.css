@@ -55,7 +55,7 @@
   .outlook:not(.hinted) button { display: none }
 }
 
-.diary { min-height: 3rem; margin: 0; padding-left: 1.9em; overflow-y: auto; font-size: 0.85rem; line-height: 1.35 }
+.diary { min-height: 3rem; margin: 0; padding-left: 2.5em; overflow-y: auto; font-size: 0.85rem; line-height: 1.35 }
 .diary li { margin: 0 0 6px }
 .diary li + li { color: var(--muted-foreground) }
 .diary li::marker { color: var(--deep); font-weight: 700 }

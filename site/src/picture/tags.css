@@ -5,7 +5,8 @@ text { text-anchor: middle; font-weight: 700 }
 .gauge { fill: #ffeab0; transition: clip-path 0.25s }
 .rim { fill: none; stroke: var(--ink); stroke-width: 2.5 }
 .load { fill: var(--ink); font-size: 21px }
-.limit { font-size: 17px; font-weight: 400 }
+.long { font-size: 18.5px }
+.limit { font-size: 0.8em; font-weight: 400 }
 .pin { fill: var(--ink) }
 .letter { fill: #fff; font-size: 15px }
 

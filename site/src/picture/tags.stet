@@ -39,7 +39,9 @@ pub view Tag(
       style.clip-path="inset(0 {(100.0 * @empty_share).round()}% 0 0)"
     />
     <rect class="rim" x={-tag_width / 2.0} y="-15" width={tag_width} height="30" rx="15"/>
-    <text class="load" y="7">"{load}"<tspan class="limit">"/{limit}"</tspan></text>
+    <text class="load" class.long={load >= 10} y="7">
+      "{load}"<tspan class="limit">"/{limit}"</tspan>
+    </text>
     <circle class="pin" cx="-31" cy="-17" r="11"/>
     <text class="letter" x="-31" y="-12">"{letter(fork)}"</text>
   </g>
