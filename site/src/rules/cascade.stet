@@ -13,6 +13,17 @@ pub spec fn is_at_rest(tree: Tree, shoes: [Shoe]) -> Bool {
   every branch in 0..tree.forks.size { not is_overloaded(tree, shoes, branch) }
 }
 
+// Whether a branch is overloaded, and is higher than any other that is, on whichever limb.
+pub spec fn is_highest_overloaded(tree: Tree, shoes: [Shoe], branch: Size) -> Bool {
+  branch < tree.forks.size
+    and is_overloaded(tree, shoes, branch)
+    and every other in 0..tree.forks.size {
+      if other != branch and is_overloaded(tree, shoes, other) {
+        tree.forks[other].height < tree.forks[branch].height
+      }
+    }
+}
+
 // Whether a branch is overloaded, while none further out on it is.
 pub spec fn is_outermost(tree: Tree, shoes: [Shoe], branch: Size) -> Bool {
   branch < tree.forks.size
@@ -54,6 +65,7 @@ pub spec fn has_spilled(tree: Tree, branch: Size, before: [Shoe], after: [Shoe])
 // The highest overloaded branch dips first, so a twig always goes before the limb that it's on.
 pub fn next_to_dip(tree: Tree, shoes: [Shoe]) -> Size? {
   require tree.has_forks_for(shoes)
+  claim if result is some(branch) { is_highest_overloaded(tree, shoes, branch) }
   claim if result is some(branch) { is_outermost(tree, shoes, branch) }
   claim (result is none) == is_at_rest(tree, shoes)
 
@@ -89,7 +101,8 @@ pub fn cascade(tree: Tree, start: [Shoe]) -> List<Spill> {
   claim terminates
   claim every i, step in result {
     before = shoes_after(start, result, i)
-    is_outermost(tree, before, step.branch)
+    is_highest_overloaded(tree, before, step.branch)
+      and is_outermost(tree, before, step.branch)
       and has_spilled(tree, step.branch, before, step.shoes)
       and only_fell(tree, before, step.shoes)
   }

@@ -27,6 +27,13 @@ test "a twig dips before its limb, which may then not have to" {
   expect resting_places(start) == [none, a]
 }
 
+test "of two overloaded limbs, the higher dips first, whichever is overloaded by more" {
+  expect branches(cascade(sapling(), [mine(:skate, b), mine(:welly, b), theirs(:skate, c)]))
+    == [c, b]
+  expect branches(cascade(sapling(), [mine(:skate, b), mine(:skate, b), theirs(:welly, c)]))
+    == [c, b]
+}
+
 test "a heavy shoe goes through every twig in its lane" {
   expect branches(cascade(sapling(), [mine(:skate, f)])) == [f, e, c]
   expect resting_places([mine(:welly, f)]) == [e]

@@ -1,3 +1,4 @@
+import ./orchard { Puzzle }
 import ./samples { a, b, c, d, e, f, game_of, mine, sapling, theirs }
 
 test "a child throws their own shoes from the ground, at forks within reach" {
@@ -41,6 +42,18 @@ test "the pair that lands first wins, though the other follows in the same casca
   throw = Throw { shoe: 0, fork: d }
   expect game.spills(throw).map(step => step.branch) == [d, c, a]
   expect has_pair(game.after(throw).shoes, :second)
+  expect game.after(throw).outcome == :won(:first)
+}
+
+test "the order of two limbs decides a game" {
+  // Red puts a flip-flop and a skate on A, and Blue a clog on B.
+  var game = Puzzle.windfall.deal.game()
+  for (shoe, fork) in [(0, a), (6, b), (2, a)] { game = game.after(Throw { shoe, fork }) }
+
+  // Blue's skate on E then overloads both limbs. Had A gone first, Blue's pair would have won. But
+  // B is higher, and drops a red sneaker, so A completes both pairs.
+  throw = Throw { shoe: 7, fork: e }
+  expect game.spills(throw).map(step => step.branch) == [e, b, a]
   expect game.after(throw).outcome == :won(:first)
 }
 
