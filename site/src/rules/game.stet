@@ -1,6 +1,6 @@
 // Taking turns, throwing, and winning.
 import json { Json }
-import ./cascade { Spill, cascade, is_at_rest, next_to_dip, only_fell, shoes_after }
+import ./cascade { Spill, cascade, is_at_or_under, is_at_rest, next_to_dip, only_fell, shoes_after }
 import ./shoes { Child, Shoe, has_ammunition, has_pair }
 import ./tree { Tree }
 
@@ -23,6 +23,8 @@ pub type Game {
   pub readonly outcome: Outcome,
 }
   claim @tree.has_forks_for(@shoes)
+  // Otherwise a child could have a turn, and nowhere to throw.
+  claim has_fork_in_reach(@tree)
   // Between throws, no branch bears more than its limit.
   claim is_at_rest(@tree, @shoes)
   claim match @outcome {
@@ -40,11 +42,29 @@ fn whose_turn(turns_taken: Size) -> Child {
   if turns_taken % 2 == 0 { :first } else { :second }
 }
 
+fn has_fork_in_reach(tree: Tree) -> Bool { tree.forks.any(fork => fork.height <= reach) }
+
 // Returns none if a branch would dip at once, a child has already won, or the first can't throw.
 pub fn Game.start(tree: Tree, shoes: [Shoe]) -> Game? {
+  claim (result is not none)
+    == (tree.has_forks_for(shoes)
+      and is_at_rest(tree, shoes)
+      and not has_pair(shoes, :first)
+      and not has_pair(shoes, :second)
+      and has_ammunition(shoes, :first)
+      and has_fork_in_reach(tree))
+
+  claim if result is some(game) {
+    game.tree.forks == tree.forks
+      and game.shoes == shoes
+      and game.outcome == :playing
+      and game.turns_taken == 0
+      and game.thrower() == :first
+  }
+
   if not tree.has_forks_for(shoes) or next_to_dip(tree, shoes) is not none { return none }
   if has_pair(shoes, :first) or has_pair(shoes, :second) { return none }
-  if not has_ammunition(shoes, :first) { return none }
+  if not has_ammunition(shoes, :first) or not has_fork_in_reach(tree) { return none }
   Game { tree: Frozen.of(tree), shoes, turns_taken: 0, outcome: :playing }
 }
 
@@ -64,7 +84,19 @@ pub fn Game.can_reach(self, fork: Size) -> Bool {
   fork < @tree.forks.size and @tree.forks[fork].height <= reach
 }
 
-pub fn Game.allows(self, throw: Throw) -> Bool { @can_throw(throw.shoe) and @can_reach(throw.fork) }
+// While the game is on, the thrower may throw any shoe of their own from the ground, at any fork
+// within reach.
+pub fn Game.allows(self, throw: Throw) -> Bool {
+  claim result
+    == (@outcome == :playing
+      and @shoes.get(throw.shoe) is some(shoe)
+      and shoe.owner == @thrower()
+      and shoe.fork is none
+      and @tree.forks.get(throw.fork) is some(fork)
+      and fork.height <= reach)
+
+  @can_throw(throw.shoe) and @can_reach(throw.fork)
+}
 
 // The winner's shoes that are on the ground with their mates.
 pub fn Game.winning_shoes(self) -> List<Size> {
@@ -84,11 +116,21 @@ pub fn Game.throws(self) -> List<Throw> {
     if @allows(throw) { result.has(throw) }
   }
 
+  // A game is never stuck, and nobody throws once it's over.
+  claim result.is_empty() == (@outcome != :playing)
+
   var throws = List<Throw>()
   for shoe in 0..@shoes.size {
     if not @can_throw(shoe) { continue }
     for fork in 0..@tree.forks.size {
       if @can_reach(fork) { throws.push(Throw { shoe, fork }) }
+    }
+  }
+
+  // A shoe on the ground and a fork in reach make a throw.
+  prove every shoe in 0..@shoes.size {
+    every fork in 0..@tree.forks.size {
+      if @can_throw(shoe) and @can_reach(fork) { throws.has(Throw { shoe, fork }) }
     }
   }
 
@@ -126,6 +168,16 @@ pub fn Game.after(self, throw: Throw) -> Game {
 
   claim result.turns_taken
     == @turns_taken + if has_ammunition(result.shoes, @thrower().other()) { 1 } else { 2 }
+
+  // The turn passes, unless the other child has nothing to throw.
+  claim (result.thrower() != @thrower()) == has_ammunition(result.shoes, @thrower().other())
+
+  // No throw lifts a shoe that's the other child's, or that was in the tree.
+  claim every i, shoe in @shoes {
+    if shoe.owner != @thrower() or shoe.fork is not none {
+      is_at_or_under(@tree, result.shoes[i].fork, shoe.fork)
+    }
+  }
 
   lodged = @lodged(throw)
   spills = cascade(@tree, lodged)

@@ -1,4 +1,5 @@
 import ./orchard { Puzzle }
+import ./tree { Fork }
 import ./samples { a, b, c, d, e, f, game_of, mine, sapling, theirs }
 
 test "a child throws their own shoes from the ground, at forks within reach" {
@@ -6,6 +7,15 @@ test "a child throws their own shoes from the ground, at forks within reach" {
   expect game.throws() == [a, b, c, d, e].map(fork => Throw { shoe: 0, fork })
   expect not game.allows(Throw { shoe: 0, fork: f })
   expect not game.allows(Throw { shoe: 9, fork: a })
+}
+
+fn one_fork_at(height: Size) -> Tree {
+  Tree.of([Fork { lane: 0, height, parent: none, limit: 9 }]) else panic("one fork is upright")
+}
+
+test "a fork at the very top of a child's reach will do, and a game needs one that will" {
+  expect Game.start(one_fork_at(480), [mine(:clog)])?.throws() == [Throw { shoe: 0, fork: 0 }]
+  expect Game.start(one_fork_at(481), [mine(:clog)]) is none
 }
 
 test "a shoe lands where it's thrown, and the turn passes" {

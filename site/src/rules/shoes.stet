@@ -3,6 +3,8 @@
 pub type Child = first | second
 
 pub fn Child.other(self) -> Child {
+  claim result != self
+
   if self == :first { :second } else { :first }
 }
 
@@ -44,5 +46,7 @@ pub fn has_pair(shoes: [Shoe], child: Child) -> Bool {
 }
 
 pub fn has_ammunition(shoes: [Shoe], child: Child) -> Bool {
+  claim result == any shoe in shoes { shoe.owner == child and shoe.fork is none }
+
   shoes.any(shoe => shoe.owner == child and shoe.is_down())
 }
