@@ -1,14 +1,9 @@
-import test_tabs { BrowserTab, becomes_true, css, role }
-import ./helpers { first_loads, headline, loads, open_game, throw, win_by_hints }
+import test_tabs { becomes_true, css, role }
+import ./helpers {
+  choose, first_loads, headline, loads, open_game, open_orchard, throw, win_by_hints,
+}
 
 with test_tabs
-
-fn open_orchard(tab: BrowserTab) { tab.click(css(".choices button")) }
-
-fn choose(tab: BrowserTab, title: Str) {
-  open_orchard(tab)
-  tab.click(css(".plot b", text: title))
-}
 
 test "choosing another tree starts a game there, against the same rival" {
   tab = open_game()

@@ -21,6 +21,13 @@ pub fn open_game(against: Str = "vs a friend") -> BrowserTab {
   tab
 }
 
+pub fn open_orchard(tab: BrowserTab) { tab.click(css(".choices button")) }
+
+pub fn choose(tab: BrowserTab, title: Str) {
+  open_orchard(tab)
+  tab.click(css(".plot b", text: title))
+}
+
 pub fn fork(letter: u8) -> Text { css("#fork-{Int(letter) - Int('A')}") }
 
 pub fn pick(tab: BrowserTab, shoe: Str) { tab.click(css(".hand button span", text: shoe)) }

@@ -1,5 +1,7 @@
 import test_tabs { BrowserTab, becomes_true, css, open_tab, wait }
-import ./helpers { first_loads, hand, headline, loads, open_game, read_hint, throw, wait_for_calm }
+import ./helpers {
+  choose, first_loads, hand, headline, loads, open_game, read_hint, throw, wait_for_calm,
+}
 
 with test_tabs
 
@@ -60,6 +62,21 @@ test "following the hints beats Wren in as many throws as they promise" {
   tab.click(css(".fork[aria-current=true]"))
   wait_for_calm(tab)
   expect headline(tab) == "You win!" and diary(tab).size == 3
+}
+
+test "a hint in a lost game says that it's bleak" {
+  tab = open_game()
+  throw(tab, "clog", 'G')
+  expect read_hint(tab) == "Bleak, but this holds out longest:"
+  expect tab.texts(css(".story")) == ["Blue’s skate lands on C. Nothing dips."]
+}
+
+test "a hint in a game that can be saved says that it's safe" {
+  tab = open_game()
+  choose(tab, "Golden Hour")
+  throw(tab, "clog", 'A')
+  expect read_hint(tab) == "No win in sight, but safe for now:"
+  expect tab.texts(css(".story"))[0].starts_with("Blue’s skate lands on J.")
 }
 
 test "a hint isn't shown for another shoe, or on a later turn" {

@@ -1,6 +1,5 @@
-import ./orchard { Puzzle }
 import ./tree { Fork }
-import ./samples { a, b, c, d, e, f, game_of, mine, sapling, theirs }
+import ./samples { a, b, c, d, e, f, game_of, mine, played, sapling, theirs }
 
 test "a child throws their own shoes from the ground, at forks within reach" {
   game = game_of([mine(:clog), mine(:sneaker, e), theirs(:skate)])
@@ -57,8 +56,7 @@ test "the pair that lands first wins, though the other follows in the same casca
 
 test "the order of two limbs decides a game" {
   // Red puts a flip-flop and a skate on A, and Blue a clog on B.
-  var game = Puzzle.windfall.deal.game()
-  for (shoe, fork) in [(0, a), (6, b), (2, a)] { game = game.after(Throw { shoe, fork }) }
+  game = played(:windfall, [(0, a), (6, b), (2, a)])
 
   // Blue's skate on E then overloads both limbs. Had A gone first, Blue's pair would have won. But
   // B is higher, and drops a red sneaker, so A completes both pairs.

@@ -2,7 +2,7 @@
 import json { Json }
 import random
 import ./game { Game, Throw }
-import ./search { Search, is_sure_to_win }
+import ./search { Search, is_sure_to_win, only_one_is_sure, stays_sure }
 import ./shoes { Child }
 import ./taste
 
@@ -51,6 +51,19 @@ spec fn is_lost_by(child: Child, game: Game) -> Bool {
   game.outcome is :won(winner) and winner != child
 }
 
+// Whether a throw makes the other child sure of a win by the time that they've had this many
+// turns.
+spec fn loses_within(game: Game, throw: Throw, rounds: Int) -> Bool {
+  is_sure_to_win(game.after(throw), game.thrower().other(), game.turns_taken + 2 * rounds)
+}
+
+// Whether no throw at all escapes such a loss.
+spec fn is_doomed_within(game: Game, rounds: Int) -> Bool {
+  every throw: Throw {
+    if game.allows(throw) { loses_within(game, throw, rounds) }
+  }
+}
+
 // Returns none if there's no throw to make.
 pub fn advise(game: Game, foresight: Foresight, seed: Int) -> Advice? {
   claim if result is none {
@@ -78,6 +91,23 @@ pub fn advise(game: Game, foresight: Foresight, seed: Int) -> Advice? {
     is_sure_to_win(game.after(advice.throw), game.thrower(), game.turns_taken + 2 * rounds - 1)
   }
 
+  // It says "safe" only of a throw that escapes a loss for as far as it looks, and "bleak" only if
+  // no throw does.
+  claim if result is some(advice) and advice.prospect == :open {
+    not loses_within(game, advice.throw, foresight.defense)
+  }
+
+  claim if result is some(advice) and advice.prospect == :bleak {
+    is_doomed_within(game, foresight.defense)
+  }
+
+  // It holds out longest, since it never walks into a loss in sight that some throw would put off.
+  claim every rounds in 0..=foresight.defense {
+    if result is some(advice) and loses_within(game, advice.throw, rounds) {
+      is_doomed_within(game, rounds)
+    }
+  }
+
   ranked = rank(game, foresight.whim, seed)
   favorite = try ranked.first()
   if ranked.first_where(throw => wins_at_once(game, throw)) is some(throw) {
@@ -87,7 +117,24 @@ pub fn advise(game: Game, foresight: Foresight, seed: Int) -> Advice? {
   safe = ranked.filter(throw => not backfires(game, throw))
   prove every throw in safe { not is_lost_by(game.thrower(), game.after(throw)) }
   if safe.is_empty() { return Advice { throw: favorite, prospect: :bleak } }
-  attack(game, safe, foresight.attack) else defend(game, safe, foresight.defense)
+  if attack(game, safe, foresight.attack) is some(advice) {
+    if advice.prospect is :wins_within(soonest) {
+      prove every rounds in 0..=foresight.defense {
+        not loses_within(game, advice.throw, rounds)
+      } by {
+        only_one_is_sure(
+          game.after(advice.throw),
+          game.thrower(),
+          game.turns_taken + 2 * soonest - 1,
+          game.turns_taken + 2 * rounds,
+        )
+      }
+    }
+
+    return advice
+  }
+
+  defend(game, safe, foresight.defense)
 }
 
 // Every throw, with the ones that look best first.
@@ -136,15 +183,40 @@ fn defend(game: Game, throws: [Throw], sight: Size) -> Advice {
   require throws.size > 0
   require every throw in throws { game.allows(throw) }
   claim throws.has(result.throw) and result.prospect is :open | :bleak
+  claim if result.prospect == :open { not loses_within(game, result.throw, sight) }
+  claim if result.prospect == :bleak {
+    every throw in throws { loses_within(game, throw, sight) }
+  }
+
+  claim every rounds in 0..=sight {
+    if loses_within(game, result.throw, rounds) {
+      every throw in throws { loses_within(game, throw, rounds) }
+    }
+  }
 
   var search = Search()
-  for rounds in reverse 0..=sight {
-    for throw in throws {
+  for rounds in reverse 0..sight + 1 {
+    invariant every longer in rounds..=sight {
+      every throw in throws { loses_within(game, throw, longer) }
+    }
+
+    for at, throw in throws {
+      invariant every tried in throws[..at] { loses_within(game, tried, rounds) }
+
       if not search.wins_by(
         game.after(throw),
         game.thrower().other(),
         game.turns_taken + 2 * rounds,
       ) {
+        prove every fewer in 0..=rounds { not loses_within(game, throw, fewer) } by {
+          stays_sure(
+            game.after(throw),
+            game.thrower().other(),
+            game.turns_taken + 2 * fewer,
+            game.turns_taken + 2 * rounds,
+          )
+        }
+
         return Advice { throw, prospect: if rounds == sight { :open } else { :bleak } }
       }
     }

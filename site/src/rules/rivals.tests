@@ -1,6 +1,6 @@
 import ./deal { Deal }
 import ./game { Outcome }
-import ./samples { a, b, c, d, e, game_of, mine, theirs }
+import ./samples { a, b, c, d, e, game_of, mine, played, theirs }
 
 fn advice_for(game: Game, foresight: Foresight, seed: Int = 0) -> Advice {
   advise(game, foresight, seed) else panic("there's no throw to make")
@@ -43,6 +43,21 @@ test "a hint sees a win that needs the ammunition from an earlier cascade" {
   advice = advice_for(game, hint_foresight)
   expect advice.prospect == :wins_within(2)
   expect game.after(advice.throw).shoes[3] == mine(:skate)
+}
+
+test "in a lost game, a hint says so, and gives the one throw that doesn't lose to the reply" {
+  // Red's clog on G is the key to this puzzle. Only Blue's skate on C lasts another round.
+  expect advice_for(played(:windfall, [(1, 6)]), hint_foresight)
+    == Advice { throw: Throw { shoe: 7, fork: c }, prospect: :bleak }
+}
+
+test "a hint finds the one throw that's safe, and says that it is" {
+  expect advice_for(played(:golden, [(1, 0)]), hint_foresight)
+    == Advice { throw: Throw { shoe: 9, fork: 9 }, prospect: :open }
+}
+
+test "there's no advice once a game is over" {
+  expect advise(played(:windfall, [(1, 6), (7, 5)]), hint_foresight, 0) is none
 }
 
 fn play_out(start: Game, first: Rival, second: Rival) -> Outcome {

@@ -9,7 +9,8 @@
 //           C2         |              240
 //              \       |        B6    220
 //                 A4 - | ------/      200
-import ./game { Game }
+import ./game { Game, Throw }
+import ./orchard { Puzzle }
 import ./shoes { Child, Kind, Shoe }
 import ./tree { Fork, Tree }
 
@@ -36,4 +37,11 @@ pub fn theirs(kind: Kind, fork: Size? = none) -> Shoe { Shoe { owner: Child.seco
 
 pub fn game_of(shoes: [Shoe]) -> Game {
   Game.start(sapling(), shoes) else panic("those shoes don't start a game")
+}
+
+// A puzzle after some throws, each of which is a shoe's number and a fork's.
+pub fn played(puzzle: Puzzle, throws: [(Size, Size)]) -> Game {
+  var game = puzzle.deal.game()
+  for (shoe, fork) in throws { game = game.after(Throw { shoe, fork }) }
+  game
 }

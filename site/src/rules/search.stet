@@ -24,6 +24,43 @@ pub spec fn is_sure_to_win(game: Game, child: Child, deadline: Int) -> Bool {
   }
 }
 
+// More time never takes a sure win away.
+pub proof fn stays_sure(game: Game, child: Child, sooner: Int, later: Int) {
+  require sooner <= later
+  claim if is_sure_to_win(game, child, sooner) { is_sure_to_win(game, child, later) }
+  decreases max(sooner - game.turns_taken, 0)
+
+  if game.outcome == :playing and game.turns_taken < sooner {
+    prove every throw: Throw {
+      if game.allows(throw)
+          and game.after(throw) returns next
+          and is_sure_to_win(next, child, sooner) {
+        is_sure_to_win(next, child, later)
+      }
+    } by {
+      stays_sure(game.after(throw), child, sooner, later)
+    }
+  }
+}
+
+// The two children are never both sure to win.
+pub proof fn only_one_is_sure(game: Game, child: Child, deadline: Int, others: Int) {
+  claim not (is_sure_to_win(game, child, deadline) and is_sure_to_win(game, child.other(), others))
+  decreases max(deadline - game.turns_taken, 0)
+
+  if game.outcome == :playing and game.turns_taken < deadline {
+    prove every throw: Throw {
+      if game.allows(throw)
+          and game.after(throw) returns next
+          and is_sure_to_win(next, child, deadline) {
+        not is_sure_to_win(next, child.other(), others)
+      }
+    } by {
+      only_one_is_sure(game.after(throw), child, deadline, others)
+    }
+  }
+}
+
 // A throw that settles one line of play usually settles its neighbors too. So a search remembers
 // the last such throw for each turn, and tries it first, which saves most of the work.
 pub type Search { hunches: Map<Int, Throw> }
