@@ -34,6 +34,30 @@ test "a rival takes the win that you leave open" {
   expect headline(tab) == "Pip wins!"
 }
 
+test "Mo starts on a win that's two throws away" {
+  tab = open_game(against: "vs Mo ★★")
+  throw(tab, "clog", 'B')
+  wait_for_reply(tab)
+  expect diary(tab)[0].starts_with("Mo’s skate lands on E.")
+}
+
+test "Wren guards against a loss that's three throws away" {
+  tab = open_game(against: "vs Wren ★★★")
+  choose(tab, "Bumper Crop")
+  throw(tab, "flip-flop", 'B')
+  wait_for_reply(tab)
+
+  // Twelve throws are safe for two rounds, and the best-looking of those lose in the third.
+  safe = [
+    "flip-flop lands on A",
+    "clog lands on A",
+    "clog lands on C",
+    "skate lands on A",
+    "skate lands on C",
+  ]
+  expect safe.any(reply => diary(tab)[0].starts_with("Wren’s {reply}."))
+}
+
 test "you can't throw for the rival" {
   tab = open_game(against: "vs Mo ★★")
   throw(tab, "flip-flop", 'A')
@@ -62,6 +86,12 @@ test "following the hints beats Wren in as many throws as they promise" {
   tab.click(css(".fork[aria-current=true]"))
   wait_for_calm(tab)
   expect headline(tab) == "You win!" and diary(tab).size == 3
+}
+
+test "a hint sees a win that's four throws away" {
+  tab = open_game()
+  choose(tab, "The Thicket")
+  expect read_hint(tab) == "A sure win in 4 throws:"
 }
 
 test "a hint in a lost game says that it's bleak" {

@@ -51,13 +51,40 @@ spec fn is_lost_by(child: Child, game: Game) -> Bool {
   game.outcome is :won(winner) and winner != child
 }
 
+// Whether a throw makes sure of a win by the time that the thrower has had this many turns.
+spec fn wins_within(game: Game, throw: Throw, rounds: Int) -> Bool {
+  is_sure_to_win(game.after(throw), game.thrower(), game.turns_taken + 2 * rounds - 1)
+}
+
 // Whether a throw makes the other child sure of a win by the time that they've had this many
 // turns.
 spec fn loses_within(game: Game, throw: Throw, rounds: Int) -> Bool {
   is_sure_to_win(game.after(throw), game.thrower().other(), game.turns_taken + 2 * rounds)
 }
 
-// Whether no throw at all escapes such a loss.
+spec fn promises_win_within(advice: Advice?, rounds: Int) -> Bool {
+  advice is some(given) and given.prospect is :wins_within(promised) and promised <= rounds
+}
+
+spec fn finds_soonest_win(game: Game, advice: Advice?, sight: Int) -> Bool {
+  every rounds in 1..=sight {
+    every throw: Throw {
+      if game.allows(throw) and wins_within(game, throw, rounds) {
+        promises_win_within(advice, rounds)
+      }
+    }
+  }
+}
+
+spec fn holds_out_longest(game: Game, advice: Advice?, sight: Int) -> Bool {
+  every rounds in 0..=sight {
+    if advice is some(given) and loses_within(game, given.throw, rounds) {
+      is_doomed_within(game, rounds)
+    }
+  }
+}
+
+// Whether every throw makes the other child sure of a win that soon.
 spec fn is_doomed_within(game: Game, rounds: Int) -> Bool {
   every throw: Throw {
     if game.allows(throw) { loses_within(game, throw, rounds) }
@@ -88,8 +115,11 @@ pub fn advise(game: Game, foresight: Foresight, seed: Int) -> Advice? {
 
   // When it promises a win, there is one.
   claim if result is some(advice) and advice.prospect is :wins_within(rounds) {
-    is_sure_to_win(game.after(advice.throw), game.thrower(), game.turns_taken + 2 * rounds - 1)
+    rounds >= 1 and wins_within(game, advice.throw, rounds)
   }
+
+  // It finds any sure win that's in sight, and takes the soonest.
+  claim finds_soonest_win(game, result, foresight.attack)
 
   // It says "safe" only of a throw that escapes a loss for as far as it looks, and "bleak" only if
   // no throw does.
@@ -101,12 +131,8 @@ pub fn advise(game: Game, foresight: Foresight, seed: Int) -> Advice? {
     is_doomed_within(game, foresight.defense)
   }
 
-  // It holds out longest, since it never walks into a loss in sight that some throw would put off.
-  claim every rounds in 0..=foresight.defense {
-    if result is some(advice) and loses_within(game, advice.throw, rounds) {
-      is_doomed_within(game, rounds)
-    }
-  }
+  // It never walks into a loss in sight that some throw would escape or put off.
+  claim holds_out_longest(game, result, foresight.defense)
 
   ranked = rank(game, foresight.whim, seed)
   favorite = try ranked.first()
@@ -116,25 +142,33 @@ pub fn advise(game: Game, foresight: Foresight, seed: Int) -> Advice? {
 
   safe = ranked.filter(throw => not backfires(game, throw))
   prove every throw in safe { not is_lost_by(game.thrower(), game.after(throw)) }
-  if safe.is_empty() { return Advice { throw: favorite, prospect: :bleak } }
-  if attack(game, safe, foresight.attack) is some(advice) {
-    if advice.prospect is :wins_within(soonest) {
-      prove every rounds in 0..=foresight.defense {
-        not loses_within(game, advice.throw, rounds)
-      } by {
-        only_one_is_sure(
-          game.after(advice.throw),
-          game.thrower(),
-          game.turns_taken + 2 * soonest - 1,
-          game.turns_taken + 2 * rounds,
-        )
-      }
-    }
 
-    return advice
+  // No throw wins at once, and the ones that were left out lose at once.
+  prove every throw: Throw {
+    if game.allows(throw) {
+      game.after(throw) returns _
+        and not wins_within(game, throw, 1)
+        and (safe.has(throw) or game.after(throw).outcome == :won(game.thrower().other()))
+    }
   }
 
-  defend(game, safe, foresight.defense)
+  if safe.is_empty() { return Advice { throw: favorite, prospect: :bleak } }
+  attack(game, safe, foresight.attack) else defend(game, safe, foresight.defense)
+}
+
+// The distances are written out here, so that a change to a Foresight can't shorten them unnoticed.
+pub proof fn each_looks_far_enough(game: Game, seed: Int) {
+  claim if advise(game, Rival.mo.foresight, seed) returns advice {
+    finds_soonest_win(game, advice, 2) and holds_out_longest(game, advice, 1)
+  }
+
+  claim if advise(game, Rival.wren.foresight, seed) returns advice {
+    finds_soonest_win(game, advice, 3) and holds_out_longest(game, advice, 3)
+  }
+
+  claim if advise(game, hint_foresight, seed) returns advice {
+    finds_soonest_win(game, advice, 4) and holds_out_longest(game, advice, 3)
+  }
 }
 
 // Every throw, with the ones that look best first.
@@ -159,17 +193,39 @@ fn attack(game: Game, throws: [Throw], sight: Size) -> Advice? {
   claim if result is some(advice) {
     throws.has(advice.throw)
       and advice.prospect is :wins_within(rounds)
-      and is_sure_to_win(
-        game.after(advice.throw),
-        game.thrower(),
-        game.turns_taken + 2 * rounds - 1,
-      )
+      and 2 <= rounds <= sight
+      and wins_within(game, advice.throw, rounds)
+  }
+
+  claim every rounds: Size {
+    if result is some(advice) { not loses_within(game, advice.throw, rounds) }
+  }
+
+  claim every rounds in 2..=sight {
+    every throw in throws {
+      if wins_within(game, throw, rounds) { promises_win_within(result, rounds) }
+    }
   }
 
   var search = Search()
   for rounds in 2..=sight {
-    for throw in throws {
+    invariant every fewer in 2..rounds {
+      every throw in throws { not wins_within(game, throw, fewer) }
+    }
+
+    for at, throw in throws {
+      invariant every tried in throws[..at] { not wins_within(game, tried, rounds) }
+
       if search.wins_by(game.after(throw), game.thrower(), game.turns_taken + 2 * rounds - 1) {
+        prove every others: Size { not loses_within(game, throw, others) } by {
+          only_one_is_sure(
+            game.after(throw),
+            game.thrower(),
+            game.turns_taken + 2 * rounds - 1,
+            game.turns_taken + 2 * others,
+          )
+        }
+
         return Advice { throw, prospect: :wins_within(rounds) }
       }
     }
@@ -195,8 +251,8 @@ fn defend(game: Game, throws: [Throw], sight: Size) -> Advice {
   }
 
   var search = Search()
-  for rounds in reverse 0..sight + 1 {
-    invariant every longer in rounds..=sight {
+  for rounds in reverse 0..=sight {
+    invariant every longer in rounds + 1..=sight {
       every throw in throws { loses_within(game, throw, longer) }
     }
 

@@ -1,5 +1,6 @@
 import ./deal { Deal }
 import ./game { Outcome }
+import ./orchard { Puzzle }
 import ./samples { a, b, c, d, e, game_of, mine, played, theirs }
 
 fn advice_for(game: Game, foresight: Foresight, seed: Int = 0) -> Advice {
@@ -54,6 +55,31 @@ test "in a lost game, a hint says so, and gives the one throw that doesn't lose 
 test "a hint finds the one throw that's safe, and says that it is" {
   expect advice_for(played(:golden, [(1, 0)]), hint_foresight)
     == Advice { throw: Throw { shoe: 9, fork: 9 }, prospect: :open }
+}
+
+test "a hint finds every puzzle's sure win" {
+  set_time_limit(120s)
+  puzzle = each(Puzzle.all)
+  expect advice_for(puzzle.deal.game(), hint_foresight).prospect == :wins_within(puzzle.par)
+}
+
+fn rivals_who_see(game: Game, prospect: Prospect) -> List<Rival> {
+  Rival.all.filter(rival => advice_for(game, rival.foresight).prospect == prospect)
+}
+
+test "Mo sees a win two throws ahead, Wren three, and neither further" {
+  expect rivals_who_see(played(:windfall, []), :wins_within(2)) == [:mo, :wren]
+  expect rivals_who_see(played(:leaning, []), :wins_within(3)) == [:wren]
+  expect rivals_who_see(played(:thicket, []), :wins_within(4)) == []
+}
+
+test "Mo sees a loss to the next throw, and Wren and a hint see one that's three away" {
+  // Blue is sure to lose these to Red's next throw, the second from now, and the third.
+  lost_in_three = played(:acorns, [(0, 0)])
+  expect rivals_who_see(played(:windfall, [(2, 5)]), :bleak) == [:mo, :wren]
+  expect rivals_who_see(played(:windfall, [(1, 6)]), :bleak) == [:wren]
+  expect rivals_who_see(lost_in_three, :bleak) == [:wren]
+  expect advice_for(lost_in_three, hint_foresight).prospect == :bleak
 }
 
 test "there's no advice once a game is over" {
