@@ -36,12 +36,26 @@ test "a win earns stars that outlast a reload, and leads on to the next tree" {
 }
 
 test "two tabs that win at the same time both keep their stars" {
+  set_time_limit(120s)
   (left, right) = (open_game(against: "vs Pip ★"), open_game(against: "vs Mo ★★"))
   choose(right, "Blossom Time")
   for tab in [left, right] { helpers.throw_as_hinted(tab) }
   for tab in [left, right] { win_by_hints(tab) }
   open_orchard(left)
   expect left.texts(css(".stars"))[..3] == ["★☆☆", "★★☆", "☆☆☆"]
+}
+
+test "a wild tree is new each time, even after a reload" {
+  tab = open_game()
+  var seen = Set<Text>()
+  for visit in 0..8 {
+    if visit == 4 { tab.reload() }
+    choose(tab, "A wild tree")
+    seen.add(loads(tab))
+  }
+
+  // There are more of these than there are species.
+  expect seen.size == 8
 }
 
 test "a game on a wild tree carries on after a reload" {

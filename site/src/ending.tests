@@ -3,6 +3,7 @@ import test_tabs { BrowserTab, css }
 import ./helpers { first_loads, headline, loads, open_game, throw }
 import ./rules/bout { Bout }
 import ./rules/game { Throw }
+import ./rules/orchard { Puzzle }
 
 with test_tabs
 
@@ -31,4 +32,20 @@ test "the sun sets on a draw after ten rounds" {
   throw(tab, "skate", 'D')
   expect headline(tab) == "Called in for supper"
   expect verdict(tab) == "10 rounds have gone by with no pair down, so it’s a draw."
+}
+
+test "the end of a wild game leads on to another tree" {
+  tab = open_game()
+  throws = [Throw { shoe: 1, fork: 6 }, Throw { shoe: 7, fork: 5 }]
+  won = json.encode(Bout { site: :wild(Puzzle.windfall.deal), rival: none, throws })
+  var seen = Set<Text>.of([first_loads])
+  for _ in 0..2 {
+    tab.store(:local, "bout", won)
+    tab.reload()
+    tab.click("Find a wild tree")
+    expect headline(tab) == "Red’s throw"
+    seen.add(loads(tab))
+  }
+
+  expect seen.size == 3
 }

@@ -2,7 +2,8 @@
 import json { Json }
 import ./deal { Deal }
 import ./game { Game }
-import ./search { Search }
+import ./search { Search, is_sure_to_win }
+import ./shoes { Child }
 import ./species { Species }
 
 // The first child can be sure to win each of these in `par` throws, and in no fewer. The seeds were
@@ -29,6 +30,9 @@ pub fn Puzzle.next(self) -> Puzzle? { Puzzle.all.get(Int(self) + 1) }
 
 // Most deals can be won almost at once. This finds the next one that can't, by either child.
 pub fn wild_deal(number: u32) -> Deal {
+  // Two rounds are four turns.
+  claim every child: Child { not is_sure_to_win(result.game(), child, 4) }
+
   species = Species.all[number % Species.all.size]
   var seed = number
   loop {

@@ -13,6 +13,14 @@ test "nobody can force a win on a wild tree in the first two rounds" {
   expect not search.wins_by(game, each(:first, :second), 4)
 }
 
+test "wild trees come in every species, and numbers that are far apart give different ones" {
+  set_time_limit(120s)
+  games = List.filled_by(20, i => wild_deal(u32(49_999 * i)).game())
+  expect Set.of(games.map(game => game.tree.forks)).size == 20
+  expect Set.of(games.map(game => game.shoes)).size == 20
+  expect List.filled_by(5, i => wild_deal(u32(i)).species) == Species.all
+}
+
 test "the puzzles follow one another, and then end" {
   expect Puzzle.windfall.next() == Puzzle.blossom
   expect Puzzle.grandfather.next() is none
