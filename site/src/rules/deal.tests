@@ -16,6 +16,30 @@ test "a branch is stronger than any that grows from it" (deal: Deal) {
   }
 }
 
+test "the stuck shoes start above the lowest limbs, and share a fork only if they have to" (
+  deal: Deal,
+) {
+  game = deal.game()
+  perches = game.shoes.filter_map(shoe => shoe.fork)
+  expect perches.all(fork => game.tree.forks[fork].height >= 255)
+  expect Set.of(perches).size
+    == min(perches.size, game.tree.forks.count(fork => fork.height >= 255))
+}
+
+test "the forks that are out of reach are the top few of each species" {
+  (species, first_too_high) = each(
+    (Species.apple, 'H'),
+    (Species.cherry, 'J'),
+    (Species.hawthorn, 'J'),
+    (Species.maple, 'K'),
+    (Species.oak, 'L'),
+  )
+  game = Deal { species, pair_count: 1, seed: 0 }.game()
+  for number in 0..game.tree.forks.size {
+    expect game.can_reach(number) == (number < Int(first_too_high) - Int('A'))
+  }
+}
+
 test "every limb can be reached, and some fork can't" {
   game = Deal { species: each(Species.all), pair_count: 1, seed: 0 }.game()
   for number, fork in game.tree.forks {

@@ -6,6 +6,23 @@ test "each puzzle can be won in its par, and in no fewer throws" {
   expect not search.wins_by(puzzle.deal.game(), :first, 2 * puzzle.par - 2)
 }
 
+// The search counts turns, and a child can miss one. This counts just the first child's own throws.
+fn can_win_with(game: Game, throws_left: Int) -> Bool {
+  if game.outcome != :playing { return game.outcome == :won(:first) }
+  if game.thrower() == :second {
+    return game.throws().all(throw => can_win_with(game.after(throw), throws_left))
+  }
+
+  throws_left > 0 and game.throws().any(throw => can_win_with(game.after(throw), throws_left - 1))
+}
+
+test "missing a turn is no way to beat a puzzle's par" {
+  set_time_limit(120s)
+  puzzle = each(Puzzle.all)
+  expect not can_win_with(puzzle.deal.game(), puzzle.par - 1)
+  if puzzle.par == 2 { expect can_win_with(puzzle.deal.game(), 2) }
+}
+
 test "nobody can force a win on a wild tree in the first two rounds" {
   set_time_limit(120s)
   game = wild_deal(each(0, 1, 2, 3, 4, 77, u32.max_value())).game()
