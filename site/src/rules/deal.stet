@@ -18,6 +18,8 @@ pub type PairCount = Int where 1 <= it <= 2
 pub data Deal is Json { species: Species, pair_count: PairCount, seed: u32 }
 
 pub fn Deal.game(self) -> Game {
+  claim result.outcome == :playing and result.thrower() == :first
+
   var rng = random.new(@seed)
   var forks = @species.forks()
   if rng.below(2) == 1 {
