@@ -2,6 +2,7 @@
 import ./cascade { shoes_after }
 import ./game { Game, Throw }
 import ./shoes { Child, Kind }
+import ./tree { weight_beyond }
 
 // A branch that dips, and the load that makes it.
 pub data Dip { branch: Size, load: Int }
@@ -22,6 +23,13 @@ pub fn Forecast.of(game: Game, throw: Throw) -> Forecast {
         and (number == throw.shoe or not game.shoes[number].is_down()))
   }
 
+  claim result.dips.size == game.spills(throw).size
+  claim every i, spill in game.spills(throw) {
+    before = shoes_after(game.lodged(throw), game.spills(throw), i)
+    result.dips[i].branch == spill.branch
+      and result.dips[i].load == weight_beyond(game.tree, before, spill.branch)
+  }
+
   (lodged, spills, after) = (game.lodged(throw), game.spills(throw), game.after(throw))
   var dips = List<Dip>(), freed = List<Size>()
   for i, spill in spills {
@@ -30,6 +38,11 @@ pub fn Forecast.of(game: Game, throw: Throw) -> Forecast {
   }
 
   for number, shoe in after.shoes {
+    // The prover can do without this, but takes far longer.
+    invariant every i: Size {
+      freed.has(i) == (i < number and after.shoes[i].is_down() and not lodged[i].is_down())
+    }
+
     if shoe.is_down() and not lodged[number].is_down() { freed.push(number) }
   }
 
