@@ -159,6 +159,8 @@ pub fn Game.spills(self, throw: Throw) -> List<Spill> {
 
 pub fn Game.after(self, throw: Throw) -> Game {
   require @allows(throw)
+  claim terminates
+  claim never panics except ["deep recursion"]
   claim result.tree == @tree
   claim result.shoes == shoes_after(@lodged(throw), @spills(throw), @spills(throw).size)
   claim only_fell(@tree, @lodged(throw), result.shoes)

@@ -93,6 +93,8 @@ spec fn is_doomed_within(game: Game, rounds: Int) -> Bool {
 
 // Returns none if there's no throw to make.
 pub fn advise(game: Game, foresight: Foresight, seed: Int) -> Advice? {
+  claim terminates
+  claim (result is none) == (game.outcome != :playing)
   claim if result is none {
     every throw: Throw { not game.allows(throw) }
   }

@@ -1,5 +1,5 @@
 // Looking ahead, through every cascade and the ammunition that it returns.
-import ./game { Game, Throw }
+import ./game { Game, Throw, dusk }
 import ./shoes { Child }
 
 // What it means to be sure of winning before the turn numbered `deadline`: on each of the child's
@@ -69,6 +69,8 @@ pub fn Search.new() -> Search { Search { hunches: Map() } }
 
 pub fn Search.wins_by(edit self, game: Game, child: Child, deadline: Int) -> Bool {
   claim result == is_sure_to_win(game, child, deadline)
+  claim terminates
+  decreases max(dusk - game.turns_taken, 0)
 
   if game.outcome != :playing { return game.outcome == :won(child) }
   if game.turns_taken >= deadline { return false }

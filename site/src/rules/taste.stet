@@ -40,6 +40,8 @@ fn effort(tree: Tree, loads: [Int], shoe: Shoe) -> Int {
 
 // The least weight that any branch between this one and the trunk has to spare.
 fn least_spare(tree: Tree, loads: [Int], branch: Size) -> Int {
+  decreases branch
+
   spare = tree.forks[branch].limit - loads[branch]
   parent = tree.forks[branch].parent else return spare
   min(spare, least_spare(tree, loads, parent))
