@@ -60,6 +60,17 @@ test "a cascade is shown one spill at a time, with the loads as they are at each
   ]
 }
 
+test "with reduced motion, a thrown shoe goes straight to its fork" {
+  tab = open_game()
+  tab.set_reduced_motion(true)
+  in_hand = tab.bounding_box(css("#shoe-0"))
+  tab.click(fork('A'))
+  wait(300ms)
+  early = tab.bounding_box(css("#shoe-0"))
+  wait(200ms)
+  expect early != in_hand and tab.bounding_box(css("#shoe-0")) == early
+}
+
 test "clicks do nothing while a shoe is in the air" {
   tab = open_game()
   tab.double_click(fork('A'))

@@ -58,6 +58,23 @@ test "Wren guards against a loss that's three throws away" {
   expect safe.any(reply => diary(tab)[0].starts_with("Wren’s {reply}."))
 }
 
+test "Pip and Mo don't see as far as Wren, and don't always reply alike" {
+  set_time_limit(120s)
+  tab = open_game(against: each("vs Pip ★", "vs Mo ★★"))
+  choose(tab, "Leaning Thorn")
+
+  // Only one reply makes sure of a win in three throws, and Wren would make it every time.
+  var replies = Set<Text>()
+  for _ in 0..3 {
+    throw(tab, "flip-flop", 'A')
+    wait_for_reply(tab)
+    replies.add(diary(tab)[0])
+    tab.click("Start over")
+  }
+
+  expect replies.size > 1
+}
+
 test "you can't throw for the rival" {
   tab = open_game(against: "vs Mo ★★")
   throw(tab, "flip-flop", 'A')

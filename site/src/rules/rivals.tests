@@ -1,7 +1,7 @@
 import ./deal { Deal }
 import ./game { Outcome }
 import ./orchard { Puzzle }
-import ./samples { a, b, c, d, e, game_of, mine, played, theirs }
+import ./samples { a, b, c, d, e, f, game_of, mine, played, theirs }
 
 fn advice_for(game: Game, foresight: Foresight, seed: Int = 0) -> Advice {
   advise(game, foresight, seed) else panic("there's no throw to make")
@@ -44,6 +44,18 @@ test "a hint sees a win that needs the ammunition from an earlier cascade" {
   advice = advice_for(game, hint_foresight)
   expect advice.prospect == :wins_within(2)
   expect game.after(advice.throw).shoes[3] == mine(:skate)
+}
+
+test "with nothing sure in sight, it frees a shoe of its own and not the other child's" (seed: u8) {
+  stuck = [
+    mine(:sneaker, b),
+    mine(:sneaker, f),
+    mine(:welly, b),
+    theirs(:sneaker, c),
+    theirs(:sneaker, d),
+  ]
+  game = game_of([mine(:clog), theirs(:flip_flop)] + stuck)
+  expect advice_for(game, Foresight { ..Rival.pip.foresight, whim: 0 }, seed).throw.fork == b
 }
 
 test "in a lost game, a hint says so, and gives the one throw that doesn't lose to the reply" {
