@@ -199,6 +199,7 @@ fn attack(game: Game, throws: [Throw], sight: Size) -> Advice? {
       and wins_within(game, advice.throw, rounds)
   }
 
+  // A sure win needs no defense.
   claim every rounds: Size {
     if result is some(advice) { not loses_within(game, advice.throw, rounds) }
   }
@@ -211,6 +212,7 @@ fn attack(game: Game, throws: [Throw], sight: Size) -> Advice? {
 
   var search = Search()
   for rounds in 2..=sight {
+    // No throw wins any sooner, so the first win to be found is the soonest.
     invariant every fewer in 2..rounds {
       every throw in throws { not wins_within(game, throw, fewer) }
     }
@@ -254,6 +256,7 @@ fn defend(game: Game, throws: [Throw], sight: Size) -> Advice {
 
   var search = Search()
   for rounds in reverse 0..=sight {
+    // Every throw loses if it's given any longer, so the first to last this long lasts longest.
     invariant every longer in rounds + 1..=sight {
       every throw in throws { loses_within(game, throw, longer) }
     }
