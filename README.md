@@ -11,14 +11,23 @@ It's written in Stet, whose pages are experimental. It has only been tried in Ch
 
 Pick a shoe, and point at a fork to see what would fall and who would get what back. Click to throw. On a touch screen the first tap aims and the second throws. With a keyboard, Tab aims, Enter throws, S picks the next shoe, H gives a hint and U undoes.
 
-The orchard has nine trees that each hide a sure win in two to four throws, and any number of wild ones. Play a friend on the same screen, or one of three rivals. Pip thinks about this throw alone, Mo looks two throws ahead and Wren three. Beating them at a puzzle earns one, two or three stars, with or without hints. Choosing another tree or rival starts a new game. The browser keeps the stars and the game in progress.
+The orchard has nine trees that each hide a sure win in two to four throws, and any number of wild ones. Play a friend on the same screen, or one of three rivals. Beating a rival at a puzzle earns one, two or three stars, with or without hints. Choosing another tree or rival starts a new game. The browser keeps the stars and the game in progress.
+
+| Who | Sees a sure win within this many of their own throws | Sees a sure loss within this many of the other child's |
+|-|-|-|
+| Pip | 1 | 0, so only a throw that hands over the game at once |
+| Mo | 2 | 1 |
+| Wren | 3 | 3 |
+| A hint | 4 | 3 |
+
+In looking ahead, a missed turn counts as a throw. "Soonest" and "longest" are counted that way too, so two lines of play that end in the same round count as equal.
 
 ## The rules
 
 - A shoe lands on whichever fork it's thrown at. The highest forks are out of reach.
 - A branch's load is the weight of all the shoes on its own fork and beyond it.
 - A branch whose load is over its limit dips, and spills all of those shoes. Each falls straight down, to the next fork that isn't dipping or to the ground.
-- The highest overloaded branch dips first, so spills go from the tips inward. The loads are then weighed again.
+- The highest overloaded branch dips first, whichever limb it's on, so spills go from the tips inward. The loads are then weighed again.
 - A shoe on the ground is its owner's to throw. The first child with a matching pair there wins.
 
 [The brief](SPEC.md) left these open:
@@ -29,24 +38,46 @@ The orchard has nine trees that each hide a sure win in two to four throws, and 
 
 ## What's proved
 
-`stet prove` proves these for every tree and every game. Apart from the end of a cascade, they're about calls that return, and don't rule out a panic.
+`stet prove` proves these for every tree and every game.
 
+**The tree**
 - Each branch's load is exactly the weight of the shoes beyond it (`Tree.loads`).
-- A branch dips only if it's overloaded and nothing further out on it is. It spills every shoe that it carries and no other, each to the nearest fork that's in its way (`cascade`, `Tree.landing`).
+- The branch that dips is always the highest overloaded one in the whole tree, so nothing further out on it is overloaded. It spills every shoe that it carries and no other, each to the nearest fork that's in its way (`cascade`, `Tree.landing`).
 - In a cascade, shoes only fall, and none is lost or changes its owner or kind. Every cascade ends, and between throws no branch is overloaded.
-- A thrown shoe lands where it was aimed. The game is won by the child whose pair a spill completes first, with a tie going against the thrower. It never goes on, or ends in a draw, with a pair on the ground (`Game`, `first_with_pair`).
-- The throw that's chosen for a rival or a hint is always allowed. It never hands the game to the other child unless every throw would, and it never passes up a throw that wins (`advise`).
-- The search says that a win is sure exactly when it is, so when a hint promises one, it's there against any defense (`Search.wins_by`).
-- The shoes that a forecast says will reach the ground are just the ones that do (`Forecast.of`).
+
+**The game**
+- A throw is allowed exactly when the game is on, the shoe is the thrower's own and on the ground, and the fork is within reach (`Game.allows`). A game that's on always has such a throw.
+- A thrown shoe lands where it was aimed. No throw lifts the other child's shoe, or one that was in the tree. The turn then passes, unless the other child has nothing to throw (`Game.after`).
+- The game is won by the child whose pair a spill completes first, with a tie going against the thrower. It never goes on, or ends in a draw, with a pair on the ground (`Game`, `first_with_pair`).
+- A forecast has just the branches that will dip, in order and with their loads, and just the shoes that will reach the ground (`Forecast.of`).
+
+**The rivals and hints** (`advise`, `each_looks_far_enough`)
+- The search says that a win is sure exactly when it is (`Search.wins_by`).
+- While a game is on they choose a throw, and it's allowed. It never hands the game to the other child unless every throw would, and it never passes up a throw that wins.
+- Each looks at least as far as the table above says. Within that, they find any sure win and take the soonest, and never walk into a sure loss that another throw would escape or put off.
+- When a hint promises a win, it's there against any defense. "Safe for now" means that its throw can't be forced to lose within the hint's sight, and "bleak" that every throw can.
+
+**The orchard and saved games**
+- Neither child can force a win on a wild tree in the first two rounds. That's checked as each one is picked, and the proof is that the check is right (`wild_deal`).
+- A saved game is replayed by the rules from its deal, as far as its first throw that isn't allowed. Undo goes back to just before a person's latest throw (`Bout`).
+- A trophy is earned exactly by beating a rival at a puzzle, and earning one loses no other. A puzzle has the stars of the best rival beaten there (`Trophies`).
+
+**Where the proofs stop.** An allowed throw always plays out without a panic, unless a tree is deep enough to overflow the stack, and choosing a throw always ends. The rest are about calls that return, so they don't rule out a panic in a deal or in choosing a throw, or show that a wild tree is ever found. They take the shoes' weights, a child's reach and the ten rounds from the code. None is about the page, or how long anything takes.
+
+## What's checked as it runs
+
+A deal panics if its tree is out of order, or if it wouldn't start a game. Tests try that on generated deals.
 
 ## What's only tested
 
-- Which throws are allowed, and that each deal starts as it should.
-- That each puzzle can be won in the number of throws that it states and no fewer, and that a few sample wild trees can't be won by force in two rounds.
-- That Wren beats Mo and Mo beats Pip over a set of games, and that they guard against a loss on a later throw.
-- All that the page draws and says, and that it passes the right game to the rules: the tags, the forecasts, the animation, the pointer, touch and keys, Undo, the stars and saving.
+- The weights, the reach and the ten rounds. Whole games are compared with a plain model that has its own copy of each, on dealt trees and on random tangles of branches (rules/model.tests).
+- That each deal starts as it should.
+- That each puzzle can be won in the number of throws that it states and no fewer, and that a hint finds that win.
+- That wild trees differ. Each comes from a random number below a million, and nothing remembers the earlier ones, so a repeat is only unlikely.
+- That the rivals look no further than the table says, and how they choose when nothing is sure. Wren beats Mo and Mo beats Pip over a set of games.
+- All that the page draws and says, and that it passes the right game and the right foresight to the rules: the tags, the words of forecasts and hints, the animation, the pointer, touch and keys, the Undo button, awarding stars and saving.
 
-A game is tested with the sound on, but no test hears it.
+A game is tested with the sound on, but no test hears it. No test covers thinking on a browser that has no worker to offer.
 
 ## The code
 
