@@ -20,7 +20,7 @@ The orchard has nine trees that each hide a sure win in two to four throws, and 
 | Wren | 3 | 3 |
 | A hint | 4 | 3 |
 
-In looking ahead, a missed turn counts as a throw. "Soonest" and "longest" are counted that way too, so two lines of play that end in the same round count as equal.
+In looking ahead, a missed turn counts as a throw. "Soonest" and "longest" are counted in whole rounds, so two endings that are a single turn apart may count as equal.
 
 ## The rules
 
@@ -74,8 +74,8 @@ A deal panics if its tree is out of order, or if it wouldn't start a game. Tests
 - That each deal starts as it should.
 - That each puzzle can be won in the number of throws that it states and no fewer, and that a hint finds that win.
 - That wild trees differ. Each comes from a random number below a million, and nothing remembers the earlier ones, so a repeat is only unlikely.
-- That the rivals look no further than the table says, and how they choose when nothing is sure. Wren beats Mo and Mo beats Pip over a set of games.
-- All that the page draws and says, and that it passes the right game and the right foresight to the rules: the tags, the words of forecasts and hints, the animation, the pointer, touch and keys, the Undo button, awarding stars and saving.
+- That Pip and Mo look no further than the table says, and how a rival chooses when nothing is sure. Wren beats Mo and Mo beats Pip over a set of games.
+- All that the page draws and says, and that it passes the right game and the right foresight to the rules: the tags, the words of forecasts and hints, the animation, the pointer, touch and keys, the Undo button and whose throws count as a person's, awarding stars and saving.
 
 A game is tested with the sound on, but no test hears it. No test covers thinking on a browser that has no worker to offer.
 
