@@ -51,6 +51,12 @@ pub fn hand(tab: BrowserTab) -> List<Text> { tab.texts(css(".hand button span"))
 
 pub fn headline(tab: BrowserTab) -> Text { tab.texts(css(".turn h2")).join("") }
 
+// The forecast that's showing, if there is one.
+pub fn story(tab: BrowserTab) -> List<Text> { tab.texts(css(".story")) }
+
+// The throws so far, with the latest first.
+pub fn diary(tab: BrowserTab) -> List<Text> { tab.texts(css(".diary li")) }
+
 pub fn read_hint(tab: BrowserTab) -> Text {
   expect becomes_true(30s, () => tab.is_enabled("Hint"))
   tab.click("Hint")

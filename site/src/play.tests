@@ -1,11 +1,9 @@
 import test_tabs { BrowserTab, becomes_true, css, open_tab, wait }
 import ./helpers {
-  choose, first_loads, hand, headline, loads, open_game, read_hint, throw, wait_for_calm,
+  choose, diary, first_loads, hand, headline, loads, open_game, read_hint, throw, wait_for_calm,
 }
 
 with test_tabs
-
-fn diary(tab: BrowserTab) -> List<Text> { tab.texts(css(".diary li")) }
 
 fn wait_for_reply(tab: BrowserTab) {
   expect becomes_true(30s, () => diary(tab).size % 2 == 0 or tab.count(css(".round")) == 0)

@@ -1,10 +1,10 @@
 import test_tabs { BrowserTab, css, wait }
-import ./helpers { first_loads, fork, headline, loads, open_game, pick, throw, wait_for_calm }
+import ./helpers {
+  diary, first_loads, fork, headline, loads, open_game, pick, story, throw, wait_for_calm,
+}
 import ./picture/tags
 
 with test_tabs
-
-fn story(tab: BrowserTab) -> List<Text> { tab.texts(css(".story")) }
 
 test "pointing at a fork shows the cascade, and changes nothing" {
   tab = open_game()
@@ -88,6 +88,32 @@ test "the keyboard aims by the focus, and throws by Enter" {
   tab.press("enter")
   wait_for_calm(tab)
   expect loads(tab) == "0/7 1/3 0/4 0/2 8/11 4/6 4/5 2/3 2/2"
+}
+
+test "Enter doesn't throw at the last fork to be clicked while another is forecast" {
+  tab = open_game()
+  throw(tab, "clog", 'G')
+  throw(tab, "flip-flop", 'D')
+  tab.hover(fork('F'))
+  tab.press("s")
+  tab.press("s")
+  expect tab.is_visible("That’s a pair. This throw wins!")
+  tab.press("enter")
+  wait_for_calm(tab)
+  expect diary(tab).size == 2 and story(tab)[0].starts_with("Red’s skate lands on D.")
+}
+
+test "a click doesn't throw at the fork under a resting mouse while a hint is forecast" {
+  tab = open_game()
+  pick(tab, "clog")
+  tab.hover(fork('A'))
+  tab.press("h")
+  wait(1s)
+  expect story(tab)[0].starts_with("Red’s skate lands on F.")
+  tab.pointer_down()
+  tab.pointer_up()
+  wait_for_calm(tab)
+  expect diary(tab).is_empty() and story(tab) == ["Red’s skate lands on A. Nothing dips."]
 }
 
 test "a shoe can be picked from the thrower's blanket, and not from the other" {
