@@ -1,0 +1,66 @@
+// Aiming and throwing, with the controls mixed in any order.
+import random
+import test_tabs { BrowserTab, css, wait }
+import ./helpers { diary, fork, open_game, story, wait_for_calm }
+
+with test_tabs
+
+// With only three forks, the mouse and the focus are often on the same one.
+const letters: List<u8> = ['A', 'D', 'F']
+
+fn focused_fork(tab: BrowserTab) -> u8? {
+  tab.texts(css(".fork:focus .letter")).first().map(letter => letter[0])
+}
+
+fn is_forecast(tab: BrowserTab, letter: u8) -> Bool {
+  story(tab).any(words => words.contains(" lands on {Char(letter)}."))
+}
+
+fn expect_throw_only_if_forecast(tab: BrowserTab, letter: u8, press: fn()) {
+  (before, forecast) = (diary(tab), if is_forecast(tab, letter) { story(tab) } else { [] })
+  press()
+  wait_for_calm(tab)
+  expect diary(tab) == forecast + before
+  if forecast.is_empty() { expect is_forecast(tab, letter) }
+}
+
+type Step = hover | hover_away | focus | click | enter | space | next_shoe | hint | undo
+
+test "a press on a fork makes the throw that's forecast there, or else only aims" (seed: u32) {
+  set_time_limit(120s)
+  tab = open_game()
+  var rng = random.new(seed), hovered: u8? = none
+  tab.focus(fork('A'))
+  for _ in 0..40 {
+    letter = letters[rng.below(letters.size)]
+    step = Step.all[rng.below(Step.all.size)]
+    match step {
+      :hover => {
+        tab.hover(fork(letter))
+        hovered = letter
+      }
+      :hover_away => {
+        tab.hover(css("h1"))
+        hovered = none
+      }
+      :focus => tab.focus(fork(letter))
+      :click => expect_throw_only_if_forecast(tab, hovered else continue, () => {
+        tab.pointer_down()
+        tab.pointer_up()
+      })
+      :enter | :space => expect_throw_only_if_forecast(
+        tab,
+        focused_fork(tab) else continue,
+        () => tab.press(step.name),
+      )
+      :next_shoe => tab.press("s")
+      :hint => {
+        tab.press("h")
+        wait(1s)
+      }
+      :undo => tab.press("u")
+    }
+
+    if tab.count(css(".ending")) == 1 { tab.press("u") }
+  }
+}
