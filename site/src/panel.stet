@@ -61,7 +61,7 @@ view Outlook() {
       <button
         class="primary"
         on.click={
-          play.throw_at(throw.fork)
+          play.throw_as_aimed()
           play.point_away_from(throw.fork)
         }
       >

@@ -82,8 +82,9 @@ pub fn point_away_from(fork: Size) {
   if @pointed == fork { @pointed = none }
 }
 
-pub fn throw_at(fork: Size) {
-  @in_the_air = throw_to(fork) else return
+// This is a person's only way to throw, so a throw is always the one that was forecast.
+pub fn throw_as_aimed() {
+  @in_the_air = @aim else return
   @hint = :unasked
 }
 

@@ -59,11 +59,11 @@ fn mood_of(child: Child) -> Mood {
   }
 }
 
-type Press = click | first_tap | second_tap
+type Press = aiming | click | second_tap
 
 table press_of(is_touch: Bool, is_aimed_at: Bool) -> Press {
-  false | _     => :click
-  true  | false => :first_tap
+  _     | false => :aiming
+  false | true  => :click
   true  | true  => :second_tap
 }
 
@@ -72,11 +72,16 @@ view Fork(fork: Size, at: Point, load: Int) {
   live is_aimed_at = play.aim?.fork == fork
   live would_spill = play.throw_to(fork) is some(throw) and not play.game.spills(throw).is_empty()
 
-  // A finger can't hover, so its first tap on a fork only aims.
+  // A finger can't hover, so its first tap on a fork only aims. That's settled as a press begins,
+  // since the focus that it then brings aims too.
   var press = Press.click
 
+  fn aim_or_throw() {
+    if @is_aimed_at { play.throw_as_aimed() } else { play.point_at(fork) }
+  }
+
   fn finish_press() {
-    if @press == :first_tap { play.point_at(fork) } else { play.throw_at(fork) }
+    if @press == :aiming { play.point_at(fork) } else { aim_or_throw() }
     if @press == :second_tap { play.point_away_from(fork) }
     @press = :click
   }
@@ -94,8 +99,8 @@ view Fork(fork: Size, at: Point, load: Int) {
     on.focus={play.point_at(fork)}
     on.pointerdown={@press = press_of(event.touch, @is_aimed_at)}
     on.click={finish_press()}
-    on.keydown.enter={play.throw_at(fork)}
-    on.keydown.space.prevent={play.throw_at(fork)}
+    on.keydown.enter={aim_or_throw()}
+    on.keydown.space.prevent={aim_or_throw()}
   >
     <rect class="target" x={at.x - 52.0} y={at.y - 36.0} width="104" height="112" rx="24"/>
     if play.hinted_throw?.fork == fork { <circle class="beacon" cx={at.x} cy={at.y} r="50"/> }
