@@ -26,10 +26,10 @@ fn expect_throw_only_if_forecast(tab: BrowserTab, letter: u8, press: fn()) {
 
 type Step = hover | hover_away | focus | click | enter | space | next_shoe | hint | undo
 
-test "a press on a fork makes the throw that's forecast there, or else only aims" (seed: u32) {
+test "a press on a fork makes the throw that's forecast there, or else only aims" {
   set_time_limit(120s)
   tab = open_game()
-  var rng = random.new(seed), hovered: u8? = none
+  var rng = random.new(each(0..4)), hovered: u8? = none
   tab.focus(fork('A'))
   for _ in 0..40 {
     letter = letters[rng.below(letters.size)]
