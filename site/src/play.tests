@@ -167,3 +167,11 @@ test "after a hint by the keyboard, Enter makes the hinted throw" {
   wait_for_calm(tab)
   expect diary(tab) == hinted
 }
+
+test "U in a tab with nothing to undo leaves another tab's game saved" {
+  (playing, idle) = (open_game(), open_game())
+  throw(playing, "flip-flop", 'A')
+  idle.press_in(helpers.fork('A'), "u")
+  playing.reload()
+  expect diary(playing) == ["Red’s flip-flop lands on A. Nothing dips."]
+}
