@@ -1,4 +1,5 @@
 import test_tabs { BrowserTab, becomes_true, css, open_tab, wait }
+import ./keys
 import ./helpers {
   choose, diary, first_loads, hand, headline, loads, open_game, read_hint, throw, wait_for_calm,
 }
@@ -174,4 +175,24 @@ test "U in a tab with nothing to undo leaves another tab's game saved" {
   idle.press_in(helpers.fork('A'), "u")
   playing.reload()
   expect diary(playing) == ["Red’s flip-flop lands on A. Nothing dips."]
+}
+
+test "no key or tool that leaves a tab's game as it was replaces the saved one" {
+  (playing, idle) = (open_game(), open_game())
+  throw(playing, "flip-flop", 'A')
+  saved = playing.stored(:local, "bout")
+  is_in_the_air = each(false, true)
+  for command in keys.commands {
+    if is_in_the_air { idle.click(helpers.fork('B')) }
+    idle.press_in(helpers.fork('B'), command.keys)
+  }
+
+  for tool in idle.texts(css(".tools button")) {
+    if is_in_the_air { idle.click(helpers.fork('B')) }
+    if idle.is_enabled(tool) { idle.click(tool) }
+  }
+
+  choose(idle, "Windfall")
+  wait(5s)
+  expect diary(idle).is_empty() and idle.stored(:local, "bout") == saved
 }
