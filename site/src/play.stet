@@ -160,8 +160,9 @@ fn show(beat: film.Beat) {
 
 // Saves the bout, and forgets all that belonged to the turn that was under way.
 fn move_on_to(next: Bout) {
+  // The saved bout may be another tab's, which only a change to this one should replace.
+  if next != @bout { @saved_bout.set(next) }
   @bout = next
-  @saved_bout.set(next)
   @in_the_air = none
   @frame = none
   @picked = none
