@@ -136,3 +136,13 @@ test "nothing that a person might do at random breaks it" {
   set_time_limit(120s)
   open_game(against: "vs Pip ★").run_random_steps(60)
 }
+
+test "holding Enter doesn't throw for the next child too" {
+  tab = open_game()
+  tab.focus(fork('A'))
+  tab.key_down("enter")
+  wait(2s)
+  tab.key_repeat("enter")
+  wait(2s)
+  expect headline(tab) == "Blue’s throw"
+}
