@@ -1,4 +1,5 @@
 import test_tabs { css, role, wait }
+import ./keys
 import ./helpers { first_loads, fork, hand, headline, loads, open_game, pick, throw }
 
 with test_tabs
@@ -145,4 +146,17 @@ test "holding Enter doesn't throw for the next child too" {
   tab.key_repeat("enter")
   wait(2s)
   expect headline(tab) == "Blue’s throw"
+}
+
+test "a key that's held down does no more than one press of it" {
+  key = each(keys.commands.map(command => Text(command.keys)) + ["enter", "space"])
+  tab = open_game()
+  for letter in "AB".bytes { throw(tab, "flip-flop", letter) }
+  tab.focus(fork('C'))
+  tab.key_down(key)
+  wait(5s)
+  after_one_press = tab.screen()
+  tab.key_repeat(key)
+  wait(5s)
+  expect tab.screen() == after_one_press
 }
