@@ -13,6 +13,8 @@ pub const commands: List<Command<Shortcut>> = [
 var listener = shortcuts.Listener()
 
 pub fn press(key: KeyEvent) {
+  // A held U would undo the whole game, and there's no redo.
+  if key.repeat { return }
   shortcut = @listener.press(key, commands) else return
   match shortcut {
     :next_shoe => play.pick_next()

@@ -99,8 +99,8 @@ view Fork(fork: Size, at: Point, load: Int) {
     on.focus={play.point_at(fork)}
     on.pointerdown={@press = press_of(event.touch, @is_aimed_at)}
     on.click={finish_press()}
-    on.keydown.enter={aim_or_throw()}
-    on.keydown.space.prevent={aim_or_throw()}
+    on.keydown.enter={if not event.repeat { aim_or_throw() }}
+    on.keydown.space.prevent={if not event.repeat { aim_or_throw() }}
   >
     <rect class="target" x={at.x - 52.0} y={at.y - 36.0} width="104" height="112" rx="24"/>
     if play.hinted_throw?.fork == fork { <circle class="beacon" cx={at.x} cy={at.y} r="50"/> }
