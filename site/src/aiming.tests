@@ -64,3 +64,15 @@ test "a press on a fork makes the throw that's forecast there, or else only aims
     if tab.count(css(".ending")) == 1 { tab.press("u") }
   }
 }
+
+test "the fork that has the focus is still forecast after U, and after a second hint" {
+  tab = open_game()
+  tab.focus(fork('F'))
+  for key in each(["enter", "u"], ["h", "h"]) {
+    tab.press(key)
+    wait(2s)
+  }
+
+  tab.press("s")
+  expect is_forecast(tab, 'F')
+}
