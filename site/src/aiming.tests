@@ -2,6 +2,7 @@
 import random
 import test_tabs { BrowserTab, css, wait }
 import ./helpers { diary, fork, open_game, story, wait_for_calm }
+import ./keys
 
 with test_tabs
 
@@ -75,4 +76,19 @@ test "the fork that has the focus is still forecast after U, and after a second 
 
   tab.press("s")
   expect is_forecast(tab, 'F')
+}
+
+test "with the keys alone, the fork that has the focus is always forecast" {
+  set_time_limit(120s)
+  tab = open_game()
+  presses = keys.commands.map(command => Text(command.keys)) + ["enter", "tab", "shift+tab"]
+  var rng = random.new(each(0..4))
+  for _ in 0..40 {
+    if focused_fork(tab) is none { tab.focus(fork('F')) }
+    tab.press(presses[rng.below(presses.size)])
+    wait(500ms)
+    wait_for_calm(tab)
+    if tab.count(css(".ending")) == 1 { tab.click("Play again") }
+    expect is_forecast(tab, focused_fork(tab) else continue)
+  }
 }
