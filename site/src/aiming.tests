@@ -92,3 +92,12 @@ test "with the keys alone, the fork that has the focus is always forecast" {
     expect is_forecast(tab, focused_fork(tab) else continue)
   }
 }
+
+test "the Undo button leaves no forecast behind, not even a hint's" {
+  tab = open_game()
+  helpers.throw(tab, "flip-flop", 'A')
+  _ = helpers.read_hint(tab)
+  expect story(tab).size == 1
+  tab.click("Undo")
+  expect story(tab).is_empty()
+}

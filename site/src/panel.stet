@@ -30,7 +30,13 @@ pub view Panel() {
       >
         <Icon name={icons.lightbulb}/>"Hint"
       </button>
-      <button disabled={not play.has_begun} on.click={play.take_back()}>
+      <button
+        disabled={not play.has_begun}
+        on.click={
+          play.take_back()
+          play.stop_pointing()
+        }
+      >
         <Icon name={icons.undo_2}/>"Undo"
       </button>
       <button disabled={not play.has_begun} on.click={play.start_over()}>

@@ -78,6 +78,8 @@ pub fn pick_next() {
 
 pub fn point_at(fork: Size) { @pointed = fork }
 
+pub fn stop_pointing() { @pointed = none }
+
 pub fn point_away_from(fork: Size) {
   if @pointed == fork { @pointed = none }
 }
@@ -112,7 +114,7 @@ task find_hint {
 
   advice = await think(rivals.hint_foresight, 0) else return
   @picked = advice.throw.shoe
-  @pointed = none
+  @pointed = advice.throw.fork
   @hint = :given(advice)
 
   // Enter throws at the fork that has the focus, which should be the one that's forecast.
@@ -169,18 +171,23 @@ fn move_on_to(next: Bout) {
   @hint = :unasked
 }
 
-fn begin(next: Bout) {
+fn jump_to(next: Bout) {
   @shaken = []
-  @pointed = none
   move_on_to(next)
+}
+
+fn begin(next: Bout) {
+  stop_pointing()
+  jump_to(next)
 }
 
 pub live has_begun = not @turns.is_empty() or @in_the_air is not none
 
-// A person's own throw that's still in the air is the one to take back.
+// A person's own throw that's still in the air is the one to take back. The aim stays, since U
+// moves neither the pointer nor the focus.
 pub fn take_back() {
   is_own_throw = @in_the_air is not none and @bout.is_person(@game.thrower())
-  begin(if is_own_throw { @bout } else { @bout.taken_back() })
+  jump_to(if is_own_throw { @bout } else { @bout.taken_back() })
 }
 
 pub fn start_over() { begin(Bout { ..@bout, throws: [] }) }
