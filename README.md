@@ -20,7 +20,7 @@ The orchard has nine trees that each hide a sure win in two to four throws, and 
 | Wren | 3 | 3 |
 | A hint | 4 | 3 |
 
-In looking ahead, a missed turn counts as a throw. "Soonest" and "longest" are counted in whole rounds, so two endings that are a single turn apart may count as equal.
+In looking ahead, a missed turn counts as a throw, and an ending is in sight only if the game is over by the last throw that's counted. Very rarely, a child is left with nothing but throws that hand over the game. That ending comes a turn after the winner's last throw, so it counts as one throw more: Pip doesn't see it coming, and a hint may promise a win in two throws that takes only one. "Soonest" and "longest" are counted in the same way, so two endings that are a single turn apart may count as equal.
 
 ## The rules
 
@@ -54,7 +54,7 @@ In looking ahead, a missed turn counts as a throw. "Soonest" and "longest" are c
 **The rivals and hints** (`advise`, `each_looks_far_enough`)
 - The search says that a win is sure exactly when it is (`Search.wins_by`).
 - While a game is on they choose a throw, and it's allowed. It never hands the game to the other child unless every throw would, and it never passes up a throw that wins.
-- Each looks at least as far as the table above says. Within that, they find any sure win and take the soonest, and never walk into a sure loss that another throw would escape or put off.
+- Each looks at least as far as the table above says, counted as it says below the table. Within that, they find any sure win and take the soonest, and never walk into a sure loss that another throw would escape or put off.
 - When a hint promises a win, it's there against any defense. "Safe for now" means that its throw can't be forced to lose within the hint's sight, and "bleak" that every throw can.
 
 **The orchard and saved games**
