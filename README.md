@@ -36,6 +36,13 @@ In looking ahead, a missed turn counts as a throw, and an ending is in sight onl
 - A child has to throw if they can, even half of a pair. One who has nothing to throw misses their turn.
 - It's a draw if nobody can throw, or at dusk, after ten rounds.
 
+## Questions for the owner
+
+- Should a game that's been replaced be recoverable? Choosing a tree or a rival, or Start over, discards the game without asking. An arrow key on the list of rivals is enough.
+- Should each tab keep its own game? Only the latest game to change is saved, so a reload of one tab can bring up another's.
+- Should a throw count as soon as it's made? It counts once its cascade has been shown, so a reload or a new tree before then loses it, along with any stars that it would have won.
+- Should the rivals and hints count single turns? They'd then see a forced handover as early as any other win (see Playing).
+
 ## What's proved
 
 `stet prove` proves these for every tree and every game.
@@ -73,11 +80,11 @@ A deal panics if its tree is out of order, or if it wouldn't start a game. Tests
 - The weights, the reach and the ten rounds. Whole games are compared with a plain model that has its own copy of each, on dealt trees and on random tangles of branches (rules/model.tests).
 - That each deal starts as it should.
 - That each puzzle can be won in the number of throws that it states and no fewer, and that a hint finds that win.
-- That wild trees differ. Each comes from a random number below a million, and nothing remembers the earlier ones, so a repeat is only unlikely.
+- That wild trees differ. There are roughly 400,000, and nothing remembers the earlier ones, so a repeat is only unlikely.
 - That Pip and Mo look no further than the table says, and how a rival chooses when nothing is sure. Wren beats Mo and Mo beats Pip over a set of games.
-- All that the page draws and says, and that it passes the right game and the right foresight to the rules: the tags, the words of forecasts and hints, the animation, the pointer, touch and keys, the Undo button and whose throws count as a person's, awarding stars and saving.
+- All that the page draws and says, and that it passes the right game and the right foresight to the rules: the tags, the words of forecasts and hints, the animation, the pointer, touch and keys, that a throw is the one that was forecast, the Undo button and whose throws count as a person's, awarding stars and saving.
 
-A game is tested with the sound on, but no test hears it. No test covers thinking on a browser that has no worker to offer.
+A game is tested with the sound on, but no test hears it. Thinking on a browser that has no worker to offer has only been tried by hand.
 
 ## The code
 
