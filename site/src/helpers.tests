@@ -21,6 +21,11 @@ pub fn open_game(against: Str = "vs a friend") -> BrowserTab {
   tab
 }
 
+pub fn reload(tab: BrowserTab) {
+  tab.reload()
+  tab.set_frame_rate(10)
+}
+
 pub fn open_orchard(tab: BrowserTab) { tab.click(css(".choices button")) }
 
 pub fn choose(tab: BrowserTab, title: Str) {
@@ -38,9 +43,9 @@ pub fn throw(tab: BrowserTab, shoe: Str, letter: u8) {
   wait_for_calm(tab)
 }
 
-pub fn wait_for_calm(tab: BrowserTab) {
-  expect becomes_true(30s, () => tab.attribute(css(".scene"), "aria-busy") == "false")
-}
+pub fn is_calm(tab: BrowserTab) -> Bool { tab.attribute(css(".scene"), "aria-busy") == "false" }
+
+pub fn wait_for_calm(tab: BrowserTab) { expect becomes_true(30s, () => is_calm(tab)) }
 
 // Each branch's load and limit, from A to the top.
 pub fn loads(tab: BrowserTab) -> Text { tab.texts(css(".load")).join(" ") }

@@ -1,0 +1,70 @@
+// What's kept when a game is cut short.
+import test_tabs { BrowserTab, css, wait }
+import ./helpers {
+  choose, diary, fork, headline, is_calm, open_game, open_orchard, pick, reload, throw,
+  throw_as_hinted,
+}
+
+with test_tabs
+
+fn windfall_stars(tab: BrowserTab) -> Text {
+  open_orchard(tab)
+  stars = tab.texts(css(".stars"))[0]
+  tab.click("Close")
+  stars
+}
+
+// A game against Wren, just as the winning throw leaves the hand.
+fn throw_to_beat_wren() -> BrowserTab {
+  tab = open_game(against: "vs Wren ★★★")
+  throw(tab, "skate", 'F')
+  throw_as_hinted(tab)
+  expect not is_calm(tab)
+  tab
+}
+
+test "a win keeps its stars when the next tree is chosen during its cascade" {
+  tab = throw_to_beat_wren()
+  wait(1500ms)
+  choose(tab, "Blossom Time")
+  expect windfall_stars(tab) == "★★★"
+}
+
+test "a win outlasts a reload during its cascade" {
+  tab = throw_to_beat_wren()
+  wait(1500ms)
+  reload(tab)
+  expect headline(tab) == "You win!" and diary(tab).size == 3 and windfall_stars(tab) == "★★★"
+}
+
+test "U takes back a winning throw that's in the air, but not its stars" {
+  tab = throw_to_beat_wren()
+  wait(1500ms)
+  tab.press("u")
+  wait(10s)
+  expect headline(tab) == "Your throw" and diary(tab).size == 2 and windfall_stars(tab) == "★★★"
+}
+
+fn throw_clog_at_g(against: Str) -> BrowserTab {
+  tab = open_game(against: against)
+  pick(tab, "clog")
+  tab.click(fork('G'))
+  wait(300ms)
+  tab
+}
+
+test "a throw outlasts a reload before it lands" {
+  tab = throw_clog_at_g("vs a friend")
+  reload(tab)
+  expect headline(tab) == "Blue’s throw"
+  expect diary(tab)
+    == ["Red’s clog lands on G. Branch G dips, then B. Red gets back a clog and a sneaker."]
+}
+
+test "a rival replies once to a throw that was in the air at a reload" {
+  tab = throw_clog_at_g("vs Mo ★★")
+  reload(tab)
+  wait(20s)
+  expect headline(tab) == "Your throw" and diary(tab).size == 2
+  expect diary(tab)[0].starts_with("Mo’s") and diary(tab)[1].starts_with("Your clog lands on G.")
+}
