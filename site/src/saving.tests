@@ -1,4 +1,5 @@
 // What's kept when a game is cut short.
+import random
 import test_tabs { BrowserTab, css, wait }
 import ./helpers {
   choose, diary, fork, headline, is_calm, open_game, open_orchard, pick, reload, throw,
@@ -67,4 +68,57 @@ test "a rival replies once to a throw that was in the air at a reload" {
   wait(20s)
   expect headline(tab) == "Your throw" and diary(tab).size == 2
   expect diary(tab)[0].starts_with("Mo’s") and diary(tab)[1].starts_with("Your clog lands on G.")
+}
+
+// Every throw that has left a hand, with the latest first.
+fn throws_made(tab: BrowserTab) -> List<Text> {
+  if is_calm(tab) { diary(tab) } else { tab.texts(css(".outlook p")) + diary(tab) }
+}
+
+test "a reload at any moment of a game keeps each throw that has left a hand, once" {
+  set_time_limit(120s)
+  tab = open_game(against: each("vs a friend", "vs Pip ★", "vs Wren ★★★"))
+  var rng = random.new(each(0..3))
+  choose(tab, "Leaning Thorn")
+  while tab.count(css(".ending")) == 0 {
+    if tab.is_enabled("Hint") { throw_as_hinted(tab) }
+    wait(Duration.from_ms(rng.below(3000)))
+    made = throws_made(tab)
+    reload(tab)
+    expect throws_made(tab) == made
+  }
+}
+
+type Interruption = reload | new_tab | new_tree | new_rival | start_over | undo
+
+test "a win keeps its stars, however and whenever its cascade is cut short" {
+  set_time_limit(120s)
+  var tab = throw_to_beat_wren()
+  wait(each(0ms, 2s))
+  expect not is_calm(tab)
+  match each(Interruption.all) {
+    :reload => reload(tab)
+    :new_tab => {
+      tab.close()
+      tab = test_tabs.open_tab("/")
+    }
+    :new_tree => choose(tab, "A wild tree")
+    :new_rival => tab.type("Rival", "vs Pip ★")
+    :start_over => tab.click("Start over")
+    :undo => tab.click("Undo")
+  }
+
+  expect windfall_stars(tab) == "★★★"
+}
+
+test "nothing gives away the ending until its cascade is over" {
+  tab = throw_to_beat_wren()
+  while not is_calm(tab) {
+    expect headline(tab) == "Your throw" and diary(tab).size == 2
+    expect tab.count(css(".ending, .sparkle, .mood-cheering, .mood-glum")) == 0
+    wait(100ms)
+  }
+
+  expect headline(tab) == "You win!" and diary(tab).size == 3
+  expect tab.count(css(".ending, .sparkle, .mood-cheering, .mood-glum")) == 5
 }
