@@ -20,7 +20,11 @@ The orchard has nine trees that each hide a sure win in two to four throws, and 
 | Wren | 3 | 3 |
 | A hint | 4 | 3 |
 
-In looking ahead, a missed turn counts as a throw, and an ending is in sight only if the game is over by the last throw that's counted. Very rarely, a child is left with nothing but throws that hand over the game. That ending comes a turn after the winner's last throw, so it counts as one throw more: Pip doesn't see it coming, and a hint may promise a win in two throws that takes only one. "Soonest" and "longest" are counted in the same way, so two endings that are a single turn apart may count as equal.
+In looking ahead, a missed turn counts as a throw, and an ending is in sight only if the game is over by the last throw that's counted. Very rarely, a child is left with nothing but throws that hand over the game. That ending comes a turn after the winner's last throw, so it counts as one throw more: Pip doesn't see it coming, and a hint may promise a win in two throws that takes only one. "Soonest" and "longest" are counted in the same way, so two endings that are a single turn apart may count as equal. That's meant: the rivals and hints needn't count single turns.
+
+## What's kept
+
+- A throw, a person's or a rival's, counts as it leaves the hand, along with any stars that it wins. So a reload or a new tree during its cascade loses neither. Undo takes back a throw that's in the air, and never removes stars.
 
 ## The rules
 
@@ -40,8 +44,6 @@ In looking ahead, a missed turn counts as a throw, and an ending is in sight onl
 
 - Should a game that's been replaced be recoverable? Choosing a tree or a rival, or Start over, discards the game without asking. An arrow key on the list of rivals is enough.
 - Should each tab keep its own game? Only the latest game to change is saved, so a reload of one tab can bring up another's.
-- Should a throw count as soon as it's made? It counts once its cascade has been shown, so a reload or a new tree before then loses it, along with any stars that it would have won.
-- Should the rivals and hints count single turns? They'd then see a forced handover as early as any other win (see Playing).
 
 ## What's proved
 

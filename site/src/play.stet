@@ -18,12 +18,16 @@ live saved_bout = storage.slot("bout", Bout {})
 pub var bout = @saved_bout.value
 
 live replay = @bout.replay()
-pub live turns = @replay.0
-pub live game = @replay.1
 pub live voice = Voice { rival: @bout.rival }
 
-// A throw joins the bout only when its cascade has been shown.
-pub var in_the_air: Throw? = none
+// A throw joins the bout as it leaves the hand. Until its cascade has been shown, `turns` and
+// `game` are as they were before it, so that the page gives nothing away.
+var is_cascading = false
+live unshown_turn = if @is_cascading { @replay.0.last() } else { none }
+pub live in_the_air = @unshown_turn?.throw
+pub live turns = @replay.0[..@replay.0.size - if @is_cascading { 1 } else { 0 }]
+pub live game = @unshown_turn?.game else @replay.1
+
 var frame: Pose? = none
 
 // The branches that the latest throw has dipped, which shed a few leaves.
@@ -86,7 +90,15 @@ pub fn point_away_from(fork: Size) {
 
 // This is a person's only way to throw, so a throw is always the one that was forecast.
 pub fn throw_as_aimed() {
-  @in_the_air = @aim else return
+  if @aim is some(throw) { let_fly(throw) }
+}
+
+// The throw and its stars are saved at once, since the cascade may never be shown to its end.
+fn let_fly(throw: Throw) {
+  next = @bout.followed_by(throw)
+  save(next)
+  if next.replay().1.outcome != :playing { @trophies.change(it => it.award(next)) }
+  @is_cascading = true
   @hint = :unasked
 }
 
@@ -101,7 +113,7 @@ task throw_for_rival {
   await sleep(500ms)
   @picked = advice.throw.shoe
   await sleep(600ms)
-  @in_the_air = advice.throw
+  let_fly(advice.throw)
 }
 
 pub fn ask_for_hint() {
@@ -139,11 +151,9 @@ task play_out_throw {
     await show(beat)
   }
 
-  next = @bout.followed_by(throw)
-  move_on_to(next)
+  end_turn()
   if @game.outcome != :playing {
-    @trophies.change(it => it.award(next))
-    sounds.finish(@game.outcome is :won(child) and next.is_person(child))
+    sounds.finish(@game.outcome is :won(child) and @bout.is_person(child))
   }
 }
 
@@ -160,12 +170,15 @@ fn show(beat: film.Beat) {
   }
 }
 
-// Saves the bout, and forgets all that belonged to the turn that was under way.
-fn move_on_to(next: Bout) {
+fn save(next: Bout) {
   // The saved bout may be another tab's, which only a change to this one should replace.
   if next != @bout { @saved_bout.set(next) }
   @bout = next
-  @in_the_air = none
+}
+
+// Forgets all that belonged to the turn that was under way.
+fn end_turn() {
+  @is_cascading = false
   @frame = none
   @picked = none
   @hint = :unasked
@@ -173,7 +186,8 @@ fn move_on_to(next: Bout) {
 
 fn jump_to(next: Bout) {
   @shaken = []
-  move_on_to(next)
+  end_turn()
+  save(next)
 }
 
 fn begin(next: Bout) {
@@ -181,14 +195,10 @@ fn begin(next: Bout) {
   jump_to(next)
 }
 
-pub live has_begun = not @turns.is_empty() or @in_the_air is not none
+pub live has_begun = not @replay.0.is_empty()
 
-// A person's own throw that's still in the air is the one to take back. The aim stays, since U
-// moves neither the pointer nor the focus.
-pub fn take_back() {
-  is_own_throw = @in_the_air is not none and @bout.is_person(@game.thrower())
-  jump_to(if is_own_throw { @bout } else { @bout.taken_back() })
-}
+// The aim stays, since U moves neither the pointer nor the focus.
+pub fn take_back() { jump_to(@bout.taken_back()) }
 
 pub fn start_over() { begin(Bout { ..@bout, throws: [] }) }
 pub fn play_against(rival: Rival?) { begin(Bout { site: @bout.site, rival }) }

@@ -181,14 +181,8 @@ test "no key or tool that leaves a tab's game as it was replaces the saved one" 
   (playing, idle) = (open_game(), open_game())
   throw(playing, "flip-flop", 'A')
   saved = playing.stored(:local, "bout")
-  is_in_the_air = each(false, true)
-  for command in keys.commands {
-    if is_in_the_air { idle.click(helpers.fork('B')) }
-    idle.press_in(helpers.fork('B'), command.keys)
-  }
-
+  for command in keys.commands { idle.press_in(helpers.fork('B'), command.keys) }
   for tool in idle.texts(css(".tools button")) {
-    if is_in_the_air { idle.click(helpers.fork('B')) }
     if idle.is_enabled(tool) { idle.click(tool) }
   }
 
