@@ -1,6 +1,7 @@
 // Several tabs of one browser, each with a game of its own.
-import test_tabs { BrowserTab, open_tab }
-import ./helpers { choose, diary, open_game, reload, throw }
+import random
+import test_tabs { BrowserTab, css, open_tab }
+import ./helpers { choose, diary, fork, loads, open_game, reload, throw, wait_for_calm }
 
 with test_tabs
 
@@ -29,4 +30,57 @@ test "a tab that has never been touched reloads to its own game too" {
   throw(open_game(), "flip-flop", 'A')
   reload(idle)
   expect idle.value("Rival") == "pip" and diary(idle).is_empty()
+}
+
+// A game, as a player can tell it from any other.
+data Seen { title: Text, rival: Text, loads: Text, throws: List<Text> }
+
+fn seen(tab: BrowserTab) -> Seen {
+  Seen {
+    title: tab.texts(css(".choices button"))[0],
+    rival: tab.value("Rival"),
+    loads: loads(tab),
+    throws: diary(tab),
+  }
+}
+
+// A tab, and what it should have.
+data Player { tab: BrowserTab, game: Seen }
+
+type Step = throw | undo | start_over | new_tree | reload | reopen
+
+// A throw is likelier than the rest, so that games get somewhere.
+const steps: List<Step> = [:throw, :throw, :throw] + Step.all
+
+test "whatever three tabs do, each keeps its own game, and a new one has the latest to change" {
+  set_time_limit(120s)
+  var rng = random.new(each(0..4))
+  var latest = seen(open_game())
+  var players = List.filled_by(3, _ => Player { tab: new_tab(), game: latest })
+  for _ in 0..50 {
+    edit player = players[rng.below(players.size)]
+    (tab, step) = (player.tab, steps[rng.below(steps.size)])
+    match step {
+      :throw => if tab.is_enabled("Hint") {
+        helpers.pick(tab, helpers.hand(tab).last() else panic("the thrower has a shoe"))
+        tab.click(fork(u8(Int('A') + rng.below(7))))
+      }
+      :undo => tab.press("u")
+      :start_over => if tab.is_enabled("Start over") { tab.click("Start over") }
+      :new_tree => choose(tab, ["Windfall", "Blossom Time", "A wild tree"][rng.below(3)])
+      :reload => reload(tab)
+      :reopen => {
+        tab.close()
+        player = Player { tab: new_tab(), game: latest }
+      }
+    }
+
+    wait_for_calm(player.tab)
+    if step is not (:reload | :reopen) and seen(tab) != player.game {
+      latest = seen(tab)
+      player.game = latest
+    }
+
+    for other in players { expect seen(other.tab) == other.game }
+  }
 }
