@@ -11,7 +11,7 @@ It's written in Stet, whose pages are experimental. It has only been tried in Ch
 
 Pick a shoe, and point at a fork to see what would fall and who would get what back. Click to throw. On a touch screen the first tap aims and the second throws. With a keyboard, Tab aims, Enter throws, S picks the next shoe, H gives a hint and U undoes. A key that's held down acts once. A throw is always the one that was forecast, so a click or Enter on any other fork only aims there.
 
-The orchard has nine trees that each hide a sure win in two to four throws, and any number of wild ones. Play a friend on the same screen, or one of three rivals. Beating a rival at a puzzle earns one, two or three stars, with or without hints. Choosing another tree or rival starts a new game. The browser keeps the stars and the game in progress.
+The orchard has nine trees that each hide a sure win in two to four throws, and any number of wild ones. Play a friend on the same screen, or one of three rivals. Beating a rival at a puzzle earns one, two or three stars, with or without hints. Choosing another tree or rival starts a new game.
 
 | Who | Sees a sure win within this many of their own throws | Sees a sure loss within this many of the other child's |
 |-|-|-|
@@ -25,6 +25,7 @@ In looking ahead, a missed turn counts as a throw, and an ending is in sight onl
 ## What's kept
 
 - A throw, a person's or a rival's, counts as it leaves the hand, along with any stars that it wins. So a reload or a new tree during its cascade loses neither. Undo takes back a throw that's in the air, and never removes stars.
+- Each tab reloads to its own game, even one with no throw yet. A newly opened tab carries on from the game that changed last, in any tab. Stars are shared by all tabs.
 
 ## The rules
 
@@ -43,7 +44,6 @@ In looking ahead, a missed turn counts as a throw, and an ending is in sight onl
 ## Questions for the owner
 
 - Should a game that's been replaced be recoverable? Choosing a tree or a rival, or Start over, discards the game without asking. An arrow key on the list of rivals is enough.
-- Should each tab keep its own game? Only the latest game to change is saved, so a reload of one tab can bring up another's.
 
 ## What's proved
 

@@ -72,14 +72,10 @@ test "a saved game that's damaged is played as far as it makes sense" {
   throw(tab, "flip-flop", 'A')
   throw(tab, "flip-flop", 'B')
   saved = tab.stored(:local, "bout") else panic("the game wasn't saved")
-  tab.store(:local, "bout", saved.replace(`"fork":1`, `"fork":99`))
-  tab.reload()
-  tab.set_frame_rate(10)
-  throw(tab, "clog", 'B')
-  expect loads(tab) == "1/7 2/3 0/4 0/2 8/11 4/6 4/5 2/3 2/2"
-  tab.store(:local, "bout", "nonsense")
-  tab.reload()
-  expect loads(tab) == first_loads
+  damaged = helpers.open_saved(saved.replace(`"fork":1`, `"fork":99`))
+  throw(damaged, "clog", 'B')
+  expect loads(damaged) == "1/7 2/3 0/4 0/2 8/11 4/6 4/5 2/3 2/2"
+  expect loads(helpers.open_saved("nonsense")) == first_loads
 }
 
 test "the orchard says how many throws each puzzle takes" {

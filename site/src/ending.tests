@@ -19,35 +19,35 @@ test "a throw that completes the other pair loses, and earns no star" {
   expect loads(tab) == first_loads
 }
 
-fn resume(tab: BrowserTab, bout: Bout) {
-  tab.store(:local, "bout", json.encode(bout))
-  tab.reload()
-  tab.set_frame_rate(10)
+fn resume(bout: Bout) -> BrowserTab {
+  // This turns the sound off.
+  open_game().close()
+  helpers.open_saved(json.encode(bout))
 }
 
 // Red's clog on G, and then Blue's skate on F, which completes Red's pair.
 const red_wins: List<Throw> = [Throw { shoe: 1, fork: 6 }, Throw { shoe: 7, fork: 5 }]
 
 test "beating a rival leads on to the next one, at the same tree" {
-  tab = open_game()
-  resume(tab, Bout { rival: :mo, throws: red_wins })
+  tab = resume(Bout { rival: :mo, throws: red_wins })
   tab.click("Try Wren here")
   expect tab.value("Rival") == "wren" and loads(tab) == first_loads
 }
 
 test "losing to a rival shows no prize, and offers no tougher one" {
-  tab = open_game()
-  resume(tab, Bout { rival: :mo, throws: [Throw { shoe: 2, fork: 4 }, Throw { shoe: 7, fork: 2 }] })
+  tab = resume(Bout {
+    rival: :mo,
+    throws: [Throw { shoe: 2, fork: 4 }, Throw { shoe: 7, fork: 2 }],
+  })
+
   expect headline(tab) == "Mo wins!" and tab.count(css(".prize")) == 0
   expect tab.texts(css(".ending button")) == ["Play again", "Next tree"]
 }
 
 test "the sun sets on a draw after ten rounds" {
-  tab = open_game()
-
   // A skate falls straight back from D, and both children have been doing that for nine rounds.
   throws = List.filled_by(18, turn => Throw { shoe: if turn % 2 == 0 { 2 } else { 7 }, fork: 3 })
-  resume(tab, Bout { rival: none, throws })
+  tab = resume(Bout { rival: none, throws })
   throw(tab, "skate", 'D')
   expect tab.is_visible("Round 10 of 10")
   throw(tab, "skate", 'D')
@@ -56,10 +56,9 @@ test "the sun sets on a draw after ten rounds" {
 }
 
 test "the end of a wild game leads on to another tree" {
-  tab = open_game()
   var seen = Set<Text>.of([first_loads])
   for _ in 0..2 {
-    resume(tab, Bout { site: :wild(Puzzle.windfall.deal), rival: none, throws: red_wins })
+    tab = resume(Bout { site: :wild(Puzzle.windfall.deal), rival: none, throws: red_wins })
     tab.click("Find a wild tree")
     expect headline(tab) == "Red’s throw"
     seen.add(loads(tab))

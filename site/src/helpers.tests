@@ -10,7 +10,7 @@
 //           D2           |          C4
 //              \         |         /
 //                 B3 --- | --- A7
-import test_tabs { BrowserTab, becomes_true, css, open_tab }
+import test_tabs { BrowserTab, becomes_true, css, open_blank_tab, open_tab }
 
 // Every frame costs a test some time, so this asks for few. Sound would need Chromium.
 pub fn open_game(against: Str = "vs a friend") -> BrowserTab {
@@ -18,6 +18,15 @@ pub fn open_game(against: Str = "vs a friend") -> BrowserTab {
   tab.set_frame_rate(10)
   if tab.is_visible("Turn sound off") { tab.click("Turn sound off") }
   tab.type("Rival", against)
+  tab
+}
+
+// A new tab, in a browser that has this text saved as its latest game.
+pub fn open_saved(bout: Str) -> BrowserTab {
+  tab = open_blank_tab()
+  tab.store(:local, "bout", bout)
+  tab.visit("/")
+  tab.set_frame_rate(10)
   tab
 }
 

@@ -12,10 +12,14 @@ import ./sounds
 import ./words { Voice }
 
 pub live trophies = storage.slot("trophies", Trophies())
-live saved_bout = storage.slot("bout", Bout {})
 
-// Each tab plays a game of its own, and a new one carries on from the latest to be saved.
-pub var bout = @saved_bout.value
+// Each tab plays a game of its own, and a new one carries on from the latest to change in any.
+live latest_bout = storage.slot("bout", Bout {})
+live own_bout = storage.slot("own_bout", Bout {}, area: :session)
+pub var bout = @own_bout.found else @latest_bout.value
+
+// The game that a tab opens with is its own from then on, even if it's never touched.
+task keep_first_bout { save(@bout) }
 
 live replay = @bout.replay()
 pub live voice = Voice { rival: @bout.rival }
@@ -171,8 +175,9 @@ fn show(beat: film.Beat) {
 }
 
 fn save(next: Bout) {
-  // The saved bout may be another tab's, which only a change to this one should replace.
-  if next != @bout { @saved_bout.set(next) }
+  // The latest bout may be another tab's, which only a change to this one should replace.
+  if next != @bout { @latest_bout.set(next) }
+  @own_bout.set(next)
   @bout = next
 }
 

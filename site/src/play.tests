@@ -174,7 +174,9 @@ test "U in a tab with nothing to undo leaves another tab's game saved" {
   throw(playing, "flip-flop", 'A')
   idle.press_in(helpers.fork('A'), "u")
   playing.reload()
-  expect diary(playing) == ["Red’s flip-flop lands on A. Nothing dips."]
+  for tab in [playing, open_tab("/")] {
+    expect diary(tab) == ["Red’s flip-flop lands on A. Nothing dips."]
+  }
 }
 
 test "no key or tool that leaves a tab's game as it was replaces the saved one" {

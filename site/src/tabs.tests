@@ -84,3 +84,23 @@ test "whatever three tabs do, each keeps its own game, and a new one has the lat
     for other in players { expect seen(other.tab) == other.game }
   }
 }
+
+test "a game and stars that were saved before tabs had their own still open" {
+  tab = test_tabs.open_blank_tab()
+  tab.store(:local, "trophies", `{"won":[{"puzzle":"windfall","rival":"mo"}]}`)
+  tab.store(
+    :local,
+    "bout",
+    `{"site":{"wild":{"species":"maple","pair_count":2,"seed":639470}},"rival":null,"throws":[{"shoe":0,"fork":0}]}`,
+  )
+  tab.visit("/")
+  expect seen(tab) == Seen {
+    title: "A wild maple",
+    rival: "friend",
+    loads: "1/8 2/5 0/6 2/3 0/4 3/5 15/19 5/6 0/2 8/10 2/3 3/5 2/2",
+    throws: ["Red’s flip-flop lands on A. Nothing dips."],
+  }
+
+  helpers.open_orchard(tab)
+  expect tab.texts(css(".stars"))[0] == "★★☆"
+}
