@@ -92,3 +92,5 @@ pub fn win_by_hints(tab: BrowserTab) {
 
   expect headline(tab) == "You win!"
 }
+
+pub const way_back = "Back to last game"

@@ -3,7 +3,7 @@ import random
 import test_tabs { BrowserTab, css, wait }
 import ./helpers {
   choose, diary, fork, headline, is_calm, open_game, open_orchard, pick, reload, throw,
-  throw_as_hinted,
+  throw_as_hinted, way_back,
 }
 
 with test_tabs
@@ -28,7 +28,7 @@ test "a win keeps its stars when the next tree is chosen during its cascade" {
   tab = throw_to_beat_wren()
   wait(1500ms)
   choose(tab, "Blossom Time")
-  expect windfall_stars(tab) == "★★★"
+  expect windfall_stars(tab) == "★★★" and not tab.is_visible(way_back)
 }
 
 test "a win outlasts a reload during its cascade" {
@@ -54,20 +54,59 @@ fn throw_clog_at_g(against: Str) -> BrowserTab {
   tab
 }
 
-test "a throw outlasts a reload before it lands" {
+fn leave_and_return(tab: BrowserTab, is_by_reload: Bool) {
+  if is_by_reload { return reload(tab) }
+  tab.click("Start over")
+  tab.click(way_back)
+}
+
+test "a throw outlasts a reload before it lands, or Start over and the way back" {
   tab = throw_clog_at_g("vs a friend")
-  reload(tab)
+  leave_and_return(tab, each(true, false))
   expect headline(tab) == "Blue’s throw"
   expect diary(tab)
     == ["Red’s clog lands on G. Branch G dips, then B. Red gets back a clog and a sneaker."]
 }
 
-test "a rival replies once to a throw that was in the air at a reload" {
+test "a rival replies once to a throw that was left in the air" {
   tab = throw_clog_at_g("vs Mo ★★")
-  reload(tab)
+  leave_and_return(tab, each(true, false))
   wait(20s)
   expect headline(tab) == "Your throw" and diary(tab).size == 2
   expect diary(tab)[0].starts_with("Mo’s") and diary(tab)[1].starts_with("Your clog lands on G.")
+}
+
+// Two throws between friends, and then a slip on the list of rivals and a change of tree.
+fn replace_a_game() -> BrowserTab {
+  tab = open_game()
+  for letter in "AB".bytes { throw(tab, "flip-flop", letter) }
+  for _ in 0..2 { tab.press_in("Rival", "up") }
+  expect tab.value("Rival") == "mo"
+  choose(tab, "A wild tree")
+  reload(tab)
+  tab
+}
+
+test "a game that was replaced comes back, after more changes and a reload" {
+  tab = replace_a_game()
+  tab.click(way_back)
+  expect tab.is_visible("1. Windfall") and tab.value("Rival") == "friend"
+  expect headline(tab) == "Red’s throw" and tab.is_visible("Round 2 of 10")
+  expect diary(tab)
+    == ["Blue’s flip-flop lands on B. Nothing dips.", "Red’s flip-flop lands on A. Nothing dips."]
+  expect helpers.loads(tab).starts_with("1/7 1/3 ") and not tab.is_visible(way_back)
+  tab.click("Undo")
+  expect diary(tab) == ["Red’s flip-flop lands on A. Nothing dips."]
+}
+
+test "the way back ends as the new game's first throw leaves the hand" {
+  tab = replace_a_game()
+  expect tab.is_visible(way_back)
+  tab.click(fork('A'))
+  expect not is_calm(tab) and not tab.is_visible(way_back)
+  tab.click("Undo")
+  reload(tab)
+  expect not tab.is_visible(way_back)
 }
 
 // Every throw that has left a hand, with the latest first.

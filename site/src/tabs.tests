@@ -1,7 +1,7 @@
 // Several tabs of one browser, each with a game of its own.
 import random
 import test_tabs { BrowserTab, css, open_tab }
-import ./helpers { choose, diary, fork, loads, open_game, reload, throw, wait_for_calm }
+import ./helpers { choose, diary, fork, loads, open_game, reload, throw, wait_for_calm, way_back }
 
 with test_tabs
 
@@ -20,9 +20,12 @@ test "each tab reloads to its own game, and a new one has the latest to change" 
   for tab in [second, first] { reload(tab) }
   expect first.is_visible("1. Windfall")
   expect diary(first) == ["Red’s flip-flop lands on A. Nothing dips."]
-  for tab in [second, new_tab()] {
+  third = new_tab()
+  for tab in [second, third] {
     expect tab.is_visible("2. Blossom Time") and diary(tab).is_empty()
   }
+
+  expect [first, second, third].map(tab => tab.is_visible(way_back)) == [false, true, false]
 }
 
 test "a tab that has never been touched reloads to its own game too" {
