@@ -1,7 +1,7 @@
 // Several tabs of one browser, each with a game of its own.
 import random
-import test_tabs { BrowserTab, css, open_tab }
-import ./helpers { choose, diary, fork, loads, open_game, reload, throw, wait_for_calm, way_back }
+import test_tabs { BrowserTab, becomes_true, css, open_tab }
+import ./helpers { choose, diary, fork, loads, open_game, reload, throw, way_back }
 
 with test_tabs
 
@@ -47,15 +47,39 @@ fn seen(tab: BrowserTab) -> Seen {
   }
 }
 
-// A tab, and what it should have.
-data Player { tab: BrowserTab, game: Seen }
+// A tab, with the game that it should have and the one that it should offer.
+data Player { tab: BrowserTab, game: Seen, offer: Seen? = none }
 
-type Step = throw | undo | start_over | new_tree | reload | reopen
+type Step = throw | undo | start_over | new_tree | new_rival | go_back | reload | reopen
 
-// A throw is likelier than the rest, so that games get somewhere.
-const steps: List<Step> = [:throw, :throw, :throw] + Step.all
+// These are likelier than the rest, so that games get somewhere and offers are taken.
+const steps: List<Step> = [:throw, :throw, :throw, :go_back] + Step.all
 
-test "whatever three tabs do, each keeps its own game, and a new one has the latest to change" {
+fn is_over(tab: BrowserTab) -> Bool { tab.count(css(".ending")) == 1 }
+
+// Takes a step, and waits for any rival's reply.
+fn take_step(tab: BrowserTab, step: Step, edit rng: random.Rng) {
+  match step {
+    :throw => if not is_over(tab) {
+      helpers.pick(tab, helpers.hand(tab).last() else panic("the thrower has a shoe"))
+      tab.click(fork(u8(Int('A') + rng.below(7))))
+    }
+    :undo => tab.press_in(fork('A'), "u")
+    :start_over => if tab.is_enabled("Start over") { tab.click("Start over") }
+    :new_tree => choose(tab, ["Windfall", "Blossom Time", "A wild tree"][rng.below(3)])
+    :new_rival =>
+      tab.type("Rival", if tab.value("Rival") == "pip" { "vs a friend" } else { "vs Pip ★" })
+    :go_back => if tab.is_visible(way_back) { tab.click(way_back) }
+    :reload => reload(tab)
+    :reopen => tab.close()
+  }
+
+  if step != :reopen {
+    expect becomes_true(60s, () => tab.is_enabled("Hint") or is_over(tab))
+  }
+}
+
+test "whatever three tabs do, each keeps its own game and its own way back" {
   set_time_limit(120s)
   var rng = random.new(each(0..4))
   var latest = seen(open_game())
@@ -63,28 +87,29 @@ test "whatever three tabs do, each keeps its own game, and a new one has the lat
   for _ in 0..50 {
     edit player = players[rng.below(players.size)]
     (tab, step) = (player.tab, steps[rng.below(steps.size)])
+    (before, was_over) = (player.game, is_over(tab))
+    take_step(tab, step, edit rng)
     match step {
-      :throw => if tab.is_enabled("Hint") {
-        helpers.pick(tab, helpers.hand(tab).last() else panic("the thrower has a shoe"))
-        tab.click(fork(u8(Int('A') + rng.below(7))))
+      :throw | :undo => {
+        player.game = seen(tab)
+        if step == :throw { player.offer = none }
       }
-      :undo => tab.press("u")
-      :start_over => if tab.is_enabled("Start over") { tab.click("Start over") }
-      :new_tree => choose(tab, ["Windfall", "Blossom Time", "A wild tree"][rng.below(3)])
-      :reload => reload(tab)
-      :reopen => {
-        tab.close()
-        player = Player { tab: new_tab(), game: latest }
+      :start_over | :new_tree | :new_rival => {
+        player.game = seen(tab)
+        if player.game != before and not before.throws.is_empty() and not was_over {
+          player.offer = before
+        }
       }
+      :go_back => player.game = player.offer.take() else before
+      :reload => {}
+      :reopen => player = Player { tab: new_tab(), game: latest }
     }
 
-    wait_for_calm(player.tab)
-    if step is not (:reload | :reopen) and seen(tab) != player.game {
-      latest = seen(tab)
-      player.game = latest
+    if player.game != before { latest = player.game }
+    for other in players {
+      expect seen(other.tab) == other.game
+      expect other.tab.is_visible(way_back) == (other.offer is not none)
     }
-
-    for other in players { expect seen(other.tab) == other.game }
   }
 }
 
