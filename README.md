@@ -25,7 +25,8 @@ In looking ahead, a missed turn counts as a throw, and an ending is in sight onl
 ## What's kept
 
 - A throw, a person's or a rival's, counts as it leaves the hand, along with any stars that it wins. So a reload or a new tree during its cascade loses neither. Undo takes back a throw that's in the air, and never removes stars.
-- Each tab reloads to its own game, even one with no throw yet. A newly opened tab carries on from the game that changed last, in any tab. Stars are shared by all tabs.
+- A new tree, a new rival or Start over replaces the game without asking. If that game was unfinished and had a throw, "Back to last game" restores its tree, rival and throws, and a rival whose turn it was goes on to throw. The offer outlasts a reload and further changes of tree or rival. It ends when it's used, or when a throw is made in the new game, even one that's then undone.
+- Each tab reloads to its own game and its own offer, even if it has no throw yet. A newly opened tab carries on from the game that changed last in any tab, with no offer. A browser's "Duplicate tab" counts as a reload, so the copy starts with its original's game and offer. Stars are shared by all tabs.
 
 ## The rules
 
@@ -40,10 +41,6 @@ In looking ahead, a missed turn counts as a throw, and an ending is in sight onl
 - If one spill completes both pairs, the thrower loses. Otherwise a child who was losing could usually force a tie by bringing everything down.
 - A child has to throw if they can, even half of a pair. One who has nothing to throw misses their turn.
 - It's a draw if nobody can throw, or at dusk, after ten rounds.
-
-## Questions for the owner
-
-- Should a game that's been replaced be recoverable? Choosing a tree or a rival, or Start over, discards the game without asking. An arrow key on the list of rivals is enough.
 
 ## What's proved
 
@@ -69,6 +66,7 @@ In looking ahead, a missed turn counts as a throw, and an ending is in sight onl
 **The orchard and saved games**
 - Neither child can force a win on a wild tree in the first two rounds. That's checked as each one is picked, and the proof is that the check is right (`wild_deal`).
 - A saved game is replayed by the rules from its deal, as far as its first throw that isn't allowed. Undo goes back to just before a person's latest throw (`Bout`).
+- Replacing a game that has a throw offers it back if it's unfinished, and offers nothing if it's over. Further new games and Undo leave the offer as it is, and going back gives exactly that game. A throw ends the offer, and so does going back, which therefore never costs a throw (`Seat`).
 - A trophy is earned exactly by beating a rival at a puzzle, and earning one loses no other. A puzzle has the stars of the best rival beaten there (`Trophies`).
 
 **Where the proofs stop.** An allowed throw always plays out without a panic, unless a tree is deep enough to overflow the stack, and choosing a throw always ends. The rest are about calls that return, so they don't rule out a panic in a deal or in choosing a throw, or show that a wild tree is ever found. They take the shoes' weights, a child's reach and the ten rounds from the code. None is about the page, or how long anything takes.

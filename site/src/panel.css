@@ -60,8 +60,9 @@
 .diary li + li { color: var(--muted-foreground) }
 .diary li::marker { color: var(--deep); font-weight: 700 }
 
-.tools button { background: var(--sand) }
-.tools button:hover:enabled { background: var(--edge) }
+.way-back { flex: none }
+.tools button, .way-back { background: var(--sand) }
+.tools button:hover:enabled, .way-back:hover { background: var(--edge) }
 
 @media (max-width: 699px), (max-height: 620px) {
   .panel { gap: 8px }

@@ -43,6 +43,11 @@ pub view Panel() {
         <Icon name={icons.rotate_ccw}/>"Start over"
       </button>
     </div>
+    if play.can_go_back {
+      <button class="way-back" on.click={play.go_back()}>
+        <Icon name={icons.history}/>"Back to last game"
+      </button>
+    }
     if not play.turns.is_empty() { <Diary/> }
   </section>
 }

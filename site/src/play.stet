@@ -7,6 +7,7 @@ import ./rules/bout { Bout, Site }
 import ./rules/game { Throw }
 import ./rules/orchard
 import ./rules/rivals { Advice, Foresight, Rival }
+import ./rules/seat { Seat }
 import ./rules/trophies { Trophies }
 import ./sounds
 import ./words { Voice }
@@ -15,12 +16,13 @@ pub live trophies = storage.slot("trophies", Trophies())
 
 // Each tab plays a game of its own, and a new one carries on from the latest to change in any.
 live latest_bout = storage.slot("bout", Bout {})
-live own_bout = storage.slot("own_bout", Bout {}, area: :session)
-pub var bout = @own_bout.found else @latest_bout.value
+live saved_seat = storage.slot("seat", Seat(Bout {}), area: :session)
+var seat = @saved_seat.found else Seat(@latest_bout.value)
 
 // The game that a tab opens with is its own from then on, even if it's never touched.
-task keep_first_bout { save(@bout) }
+task keep_first_seat { save(@seat) }
 
+pub live bout = @seat.bout
 live replay = @bout.replay()
 pub live voice = Voice { rival: @bout.rival }
 
@@ -99,9 +101,9 @@ pub fn throw_as_aimed() {
 
 // The throw and its stars are saved at once, since the cascade may never be shown to its end.
 fn let_fly(throw: Throw) {
-  next = @bout.followed_by(throw)
+  next = @seat.followed_by(throw)
   save(next)
-  if next.replay().1.outcome != :playing { @trophies.change(it => it.award(next)) }
+  if @replay.1.outcome != :playing { @trophies.change(it => it.award(next.bout)) }
   @is_cascading = true
   @hint = :unasked
 }
@@ -174,11 +176,11 @@ fn show(beat: film.Beat) {
   }
 }
 
-fn save(next: Bout) {
+fn save(next: Seat) {
   // The latest bout may be another tab's, which only a change to this one should replace.
-  if next != @bout { @latest_bout.set(next) }
-  @own_bout.set(next)
-  @bout = next
+  if next.bout != @bout { @latest_bout.set(next.bout) }
+  @saved_seat.set(next)
+  @seat = next
 }
 
 // Forgets all that belonged to the turn that was under way.
@@ -189,13 +191,13 @@ fn end_turn() {
   @hint = :unasked
 }
 
-fn jump_to(next: Bout) {
+fn jump_to(next: Seat) {
   @shaken = []
   end_turn()
   save(next)
 }
 
-fn begin(next: Bout) {
+fn begin(next: Seat) {
   stop_pointing()
   jump_to(next)
 }
@@ -203,12 +205,16 @@ fn begin(next: Bout) {
 pub live has_begun = not @replay.0.is_empty()
 
 // The aim stays, since U moves neither the pointer nor the focus.
-pub fn take_back() { jump_to(@bout.taken_back()) }
+pub fn take_back() { jump_to(@seat.taken_back()) }
 
-pub fn start_over() { begin(Bout { ..@bout, throws: [] }) }
-pub fn play_against(rival: Rival?) { begin(Bout { site: @bout.site, rival }) }
-pub fn visit(site: Site) { begin(Bout { site, rival: @bout.rival }) }
+pub fn start_over() { begin(@seat.starting(@bout.site, @bout.rival)) }
+pub fn play_against(rival: Rival?) { begin(@seat.starting(@bout.site, rival)) }
+pub fn visit(site: Site) { begin(@seat.starting(site, @bout.rival)) }
 
 pub fn visit_wild_tree() {
   visit(:wild(orchard.wild_deal(u32(Random.below(1_000_000)))))
 }
+
+pub live can_go_back = @seat.replaced is not none
+
+pub fn go_back() { begin(@seat.gone_back()) }

@@ -1,0 +1,55 @@
+// All that one tab keeps: its bout, and the way back to one that was replaced.
+import json { Json }
+import ./bout { Bout, Site }
+import ./game { Throw }
+import ./rivals { Rival }
+
+pub type Seat { pub readonly bout: Bout, pub readonly replaced: Bout? }
+  // So going back never costs a throw.
+  claim if @replaced is not none { @bout.throws.is_empty() }
+
+pub Seat is Json
+
+pub fn Seat.new(bout: Bout) -> Seat {
+  claim result.bout == bout and result.replaced is none
+
+  Seat { bout, replaced: none }
+}
+
+pub fn Seat.followed_by(self, throw: Throw) -> Seat {
+  claim result.bout == @bout.followed_by(throw) and result.replaced is none
+
+  Seat(@bout.followed_by(throw))
+}
+
+pub fn Seat.taken_back(self) -> Seat {
+  claim result.bout == @bout.taken_back() and result.replaced == @replaced
+
+  Seat { ..self, bout: @bout.taken_back() }
+}
+
+// A new bout, in place of this seat's.
+pub fn Seat.starting(self, site: Site, rival: Rival?) -> Seat {
+  claim result.bout == Bout { site, rival, throws: [] }
+  claim result.replaced
+    == if @bout.replay().0.is_empty() {
+      @replaced
+    } else if @bout.replay().1.outcome == :playing {
+      some(@bout)
+    } else {
+      none
+    }
+
+  // A second slip doesn't lose the game that the first one replaced.
+  claim if @replaced is not none { result.replaced == @replaced }
+
+  (turns, game) = @bout.replay()
+  is_under_way = not turns.is_empty() and game.outcome == :playing
+  Seat { bout: Bout { site, rival }, replaced: if is_under_way { @bout } else { @replaced } }
+}
+
+pub fn Seat.gone_back(self) -> Seat {
+  claim result.bout == (@replaced else @bout) and result.replaced is none
+
+  Seat(@replaced else @bout)
+}
