@@ -1,5 +1,5 @@
 import test_tabs { css, open_tab, wait }
-import ./helpers { story }
+import ./helpers { diary, open_game, story, throw }
 
 with test_tabs
 
@@ -23,4 +23,30 @@ test "the arrow keys step through the whole list of rivals, with shortcuts betwe
   }
 
   expect rivals == ["mo", "wren", "friend", "wren", "mo", "pip"]
+}
+
+test "every shortcut works at every stop of the Tab key" {
+  set_time_limit(120s)
+  shortcut = each(commands)
+  tab = open_game()
+  var stops = Set<Text>()
+  loop {
+    if diary(tab).is_empty() { throw(tab, "flip-flop", 'A') }
+    helpers.pick(tab, "flip-flop")
+    tab.focus("How to play")
+    for _ in 0..stops.size { tab.press("tab") }
+    if tab.count(css("main :focus")) == 0 or not stops.add(tab.name_of(css("main :focus"))) {
+      break
+    }
+
+    tab.press(shortcut.keys)
+    wait(200ms)
+    match shortcut.id {
+      :next_shoe => expect tab.texts(css(".hand [aria-pressed=true] span")) == ["clog"]
+      :hint => expect tab.count(css(".advice")) == 1
+      :undo => expect diary(tab).is_empty()
+    }
+  }
+
+  expect stops.has("Rival") and stops.has("The throws so far")
 }
