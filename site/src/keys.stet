@@ -15,7 +15,10 @@ var listener = shortcuts.Listener()
 pub fn press(key: KeyEvent) {
   // A held U would undo the whole game, and there's no redo.
   if key.repeat { return }
-  shortcut = @listener.press(key, commands) else return
+
+  // The list of rivals counts as a text field, which would keep the letters for itself. Nothing on
+  // this page is typed into.
+  shortcut = @listener.press(KeyEvent { ..key, in_text_field: false }, commands) else return
   match shortcut {
     :next_shoe => play.pick_next()
     :hint => play.ask_for_hint()
