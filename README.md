@@ -83,8 +83,9 @@ A deal panics if its tree is out of order, or if it wouldn't start a game. Tests
 - That wild trees differ. There are roughly 400,000, and nothing remembers the earlier ones, so a repeat is only unlikely.
 - That Pip and Mo look no further than the table says, and how a rival chooses when nothing is sure. Wren beats Mo and Mo beats Pip over a set of games.
 - All that the page draws and says, and that it passes the right game and the right foresight to the rules: the tags, the words of forecasts and hints, the animation, the pointer, touch and keys, that a throw is the one that was forecast, the Undo button and whose throws count as a person's, awarding stars and saving.
+- That rivals and hints work with no worker. The test takes it away through a port, so how a real browser reports that it has none has only been tried by hand.
 
-A game is tested with the sound on, but no test hears it. Thinking on a browser that has no worker to offer has only been tried by hand.
+A game is tested with the sound on, but no test hears it.
 
 ## The code
 
@@ -93,6 +94,7 @@ A game is tested with the sound on, but no test hears it. Thinking on a browser 
 | rules/ | The game, the search, the rivals and the trees, with no vars or views |
 | picture/ | The SVG drawings, where everything goes, and the animation of a throw |
 | play.stet | The game in progress, and all that can be done to it |
+| thinking.stet | The port that runs a search in a worker |
 | words.stet | The sentences about a game |
 | the rest | The scene, the controls, the dialogs, the keys and the sounds |
 

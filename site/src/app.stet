@@ -4,6 +4,9 @@ import ./masthead { Masthead }
 import ./panel { Panel }
 import ./play
 import ./scene { Scene }
+import ./thinking { Thinker, Worker }
+
+with Thinker = Worker {}
 
 view Page() {
   <main

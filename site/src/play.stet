@@ -1,6 +1,5 @@
 // The game that's being played, and all that can be done to it.
 import storage
-import worker
 import ./picture/film
 import ./picture/pose { Pose }
 import ./rules/bout { Bout, Site }
@@ -10,6 +9,7 @@ import ./rules/rivals { Advice, Foresight, Rival }
 import ./rules/seat { Seat }
 import ./rules/trophies { Trophies }
 import ./sounds
+import ./thinking
 import ./words { Voice }
 
 pub live trophies = storage.slot("trophies", Trophies())
@@ -141,9 +141,7 @@ task find_hint {
 
 // A deep search can take seconds, so it runs on another core if the browser has one to offer.
 fn think(foresight: Foresight, seed: Int) -> Advice? {
-  position = @game
-  await worker.run(() => rivals.advise(position, foresight, seed))
-    else rivals.advise(position, foresight, seed)
+  await thinking.in_worker(@bout, foresight, seed) else rivals.advise(@game, foresight, seed)
 }
 
 task play_out_throw {
