@@ -1,6 +1,11 @@
 // What has to be in view, and readable, on a desktop and on small phones.
-import test_tabs { BoundingBox, BrowserTab, css, open_blank_tab }
+import json
+import random
+import test_tabs { BrowserTab, css, open_blank_tab }
 import ./helpers { choose, fork, headline, wait_for_calm }
+import ./rules/bout { Bout }
+import ./rules/game { Outcome, Throw }
+import ./rules/orchard { Puzzle }
 
 with test_tabs
 
@@ -11,15 +16,14 @@ const phones: List<Screen> = [
   Screen { width: 390, height: 664 },
 ]
 
-// A game between friends.
-fn open_on(screen: Screen) -> BrowserTab {
+fn open_on(screen: Screen, bout: Bout = Bout { rival: none }) -> BrowserTab {
   tab = open_blank_tab()
   if screen.is_touched { tab.add_touch_screen() }
   tab.resize(screen.width, screen.height)
   tab.store(:local, "muted", "true")
+  tab.store(:local, "bout", json.encode(bout))
   tab.visit("/")
   tab.set_frame_rate(10)
-  tab.type("Rival", "vs a friend")
   tab
 }
 
@@ -54,4 +58,52 @@ test "a phone shows the warning, the forks and the shoes together" {
   tab.tap(fork('G'))
   wait_for_calm(tab)
   expect headline(tab) == "Red wins!"
+}
+
+type Stakes = win | loss | draw
+
+table stakes_of(outcome: Outcome) -> Stakes? {
+  :playing                    => none
+  :won(:first)                => :win
+  :won(:second)               => :loss
+  :out_of_shoes or :called_in => :draw
+}
+
+// A game of random throws, which has come to where the first child has a throw with these stakes.
+fn game_with(stakes: Stakes, start: Bout, edit rng: random.Rng) -> (Bout, Throw) {
+  var bout = copy start
+  loop {
+    game = bout.replay().1
+    ending = game.throws().first_where(throw => stakes_of(game.after(throw).outcome) == stakes)
+    if game.thrower() == :first and ending is some(throw) { return (bout, throw) }
+    quiet = game.throws().filter(throw => game.after(throw).outcome == :playing)
+    bout = if quiet.is_empty() { start } else { bout.followed_by(quiet[rng.below(quiet.size)]) }
+  }
+}
+
+test "on a phone, any tree shows any ending's sentence, and aiming moves and covers no fork" {
+  set_time_limit(120s)
+  (phone, stakes) = (each(phones), each(Stakes.all))
+  var rng = random.new(1)
+  for puzzle in Puzzle.all {
+    (bout, throw) = game_with(stakes, Bout { site: :puzzle(puzzle), rival: :wren }, edit rng)
+    tab = open_on(phone, bout)
+    forks = tab.bounding_boxes(css(".target"))
+    tap_to_aim(tab, bout.replay().1.shoes[throw.shoe].kind.label, u8(Int('A') + throw.fork))
+    expect is_in_view(tab, phone, ".fork, .hand button") and is_in_view(tab, phone, ".stakes")
+
+    // A hint has more to say.
+    if stakes == :win {
+      tab.press("h")
+      expect test_tabs.becomes_true(10s, () => tab.count(css(".advice")) == 1)
+      expect is_in_view(tab, phone, ".fork, .hand button") and is_in_view(tab, phone, ".stakes")
+    }
+
+    expect tab.bounding_boxes(css(".target")) == forks
+    for part in tab.bounding_boxes(css(".masthead, .panel, .stakes")) {
+      expect not forks.any(box => box.overlaps(part))
+    }
+
+    tab.close()
+  }
 }
