@@ -9,7 +9,7 @@ It's written in Stet, whose pages are experimental. It has only been tried in Ch
 
 ## Playing
 
-Pick a shoe, and point at a fork to see what would fall and who would get what back. Click to throw. On a touch screen the first tap aims and the second throws. With a keyboard, Tab aims, Enter throws, S picks the next shoe, H gives a hint and U undoes, even while the list of rivals has the focus. A key that's held down acts once. A throw is always the one that was forecast, so a click or Enter on any other fork only aims there.
+Pick a shoe, and point at a fork to see what would fall and who would get what back. Click to throw. On a touch screen the first tap aims and the second throws. With a keyboard, Tab aims, Enter throws, S picks the next shoe, H gives a hint and U undoes, even while the list of rivals has the focus. A key that's held down acts once. A throw is always the one that was forecast, so a click or Enter on any other fork only aims there. On a phone as small as 360 by 640, the tree shrinks so that every fork, the shoes to throw and the sentence that says a throw wins, loses or draws are in view together.
 
 The orchard has nine trees that each hide a sure win in two to four throws, and any number of wild ones. Play a friend on the same screen, or one of three rivals. Beating a rival at a puzzle earns one, two or three stars, with or without hints. Choosing another tree or rival starts a new game.
 

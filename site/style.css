@@ -13,12 +13,17 @@
   --paper: #fffaf0;
 }
 
-/* On a phone, the tree is between the title and the controls. */
+/* On a phone, the tree is between the title and the controls. It shrinks to leave room on the first
+   screen for the top of the panel, as far down as a throw's warning. The rest is scrolled to. */
 main {
   --dusk: 0%;
   display: grid;
-  grid-template: "masthead" auto "stage" auto "panel" 1fr / minmax(0, 1fr);
-  min-height: 100dvh;
+  grid-template:
+    "masthead" auto
+    "stage" minmax(min(66dvh, 17rem), min(66dvh, 100vw * 830 / 800))
+    "panel" minmax(9.5rem, 1fr)
+    / minmax(0, 1fr);
+  height: 100dvh;
   color: var(--ink);
   background: var(--paper);
 }
@@ -32,29 +37,26 @@ main {
   );
 }
 
-.scene { display: block; width: 100%; max-height: 66dvh; overflow: visible; user-select: none }
+.scene { display: block; width: 100%; height: 100%; overflow: visible; user-select: none }
 
 .masthead { grid-area: masthead; padding: 2px 14px 8px; background: var(--paper) }
 .masthead h1 { margin: 0; font-size: 1.1rem; line-height: 1.1 }
-.panel { grid-area: panel; padding: 12px 14px; background: var(--paper) }
+.panel { grid-area: panel; align-self: start; padding: 12px 14px; background: var(--paper) }
 
 /* In a wide window, the field fills it, and the title and controls are a card on the right. */
 @media (min-width: 700px) and (min-aspect-ratio: 6 / 5) {
   main {
     --card-width: clamp(360px, 28vw, 400px);
     grid-template: ". masthead" auto ". panel" minmax(0, 1fr) / minmax(0, 1fr) var(--card-width);
-    height: 100dvh;
   }
 
   .stage { grid-area: 1 / 1 / -1 / -1; padding-right: var(--card-width) }
-  .scene { height: 100dvh; max-height: none }
 
   .masthead, .panel { z-index: 1; margin-right: 18px; box-shadow: 0 12px 24px -8px #1d3a2a55 }
   .masthead { margin-top: 18px; padding: 20px 20px 14px; border-radius: 20px 20px 0 0 }
   .masthead h1 { font-size: clamp(1.3rem, 1.75vw, 1.5rem) }
 
   .panel {
-    align-self: start;
     max-height: calc(100% - 18px);
     padding: 16px 20px 20px;
     overflow-y: auto;

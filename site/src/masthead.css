@@ -7,6 +7,10 @@
 .title h1 { flex: 1 }
 .title button { flex: none; width: 2rem; min-width: 0; padding: 0 }
 
+@media (max-width: 520px) {
+  .goal { margin-top: 6px; font-size: 0.8rem }
+}
+
 @media (max-height: 480px) {
   .goal { display: none }
 }

@@ -36,8 +36,10 @@
 .outlook {
   display: flex;
   flex: none;
+  flex-wrap: wrap;
+  place-content: center;
   align-items: center;
-  gap: 10px;
+  gap: 0 10px;
   min-height: 7.4rem;
   padding: 8px 12px;
   border-radius: var(--radius);
@@ -48,7 +50,7 @@
 
 .outlook p { flex: 1; margin: 0 }
 .advice { display: block }
-.stakes { display: block; color: var(--strain) }
+.stakes { width: 100%; color: var(--strain) }
 
 /* A mouse throws by clicking the fork, and would lose its aim on the way to this button. */
 @media (any-hover: hover) and (not (any-pointer: coarse)) {

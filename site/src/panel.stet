@@ -60,14 +60,15 @@ view Outlook() {
     if play.hint == :wanted {
       <p class="muted">"Searching the cascades…"</p>
     } else if play.aim is some(throw) {
+      // This comes first, since a phone may have room for no more.
+      if play.voice.stakes(play.game, throw) is some(stakes) {
+        <strong class="stakes">{stakes}</strong>
+      }
       <p>
         if @is_hinted and play.hint is :given(advice) {
           <strong class="advice">{words.prospect(advice.prospect)}</strong>
         }
         <span class="story">{play.voice.story(play.game, throw)}</span>
-        if play.voice.stakes(play.game, throw) is some(stakes) {
-          <strong class="stakes">{stakes}</strong>
-        }
       </p>
       <button
         class="primary"
