@@ -2,7 +2,7 @@
 import json
 import random
 import test_tabs { BrowserTab, css, open_blank_tab }
-import ./helpers { choose, fork, headline, wait_for_calm }
+import ./helpers { choose, fork, headline, wait_for_calm, way_back }
 import ./rules/bout { Bout }
 import ./rules/game { Outcome, Throw }
 import ./rules/orchard { Puzzle }
@@ -58,6 +58,19 @@ test "a phone shows the warning, the forks and the shoes together" {
   tab.tap(fork('G'))
   wait_for_calm(tab)
   expect headline(tab) == "Red wins!"
+}
+
+test "after a slip, a phone shows the way back, clear of all else" {
+  phone = each(phones)
+  tab = open_on(phone, Bout { rival: none, throws: [Throw { shoe: 0, fork: 0 }] })
+  scene = tab.bounding_box(css(".scene"))
+  tab.type("Rival", "vs Mo ★★")
+  expect is_in_view(tab, phone, ".way-back") and tab.bounding_box(css(".scene")) == scene
+  offer = tab.bounding_box(way_back)
+  expect not tab.bounding_boxes(css(".stage, .turn h2, .hand button"))
+    .any(box => box.overlaps(offer))
+  tab.tap(way_back)
+  expect headline(tab) == "Blue’s throw"
 }
 
 type Stakes = win | loss | draw

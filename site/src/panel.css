@@ -73,3 +73,10 @@
   .hand svg { height: 34px }
   .outlook { min-height: 6.2rem; font-size: 0.82rem }
 }
+
+/* A phone's tools are off the screen, so the way back stands in for the round, which is the first. */
+@media (max-width: 699px) {
+  .panel { position: relative }
+  .has-way-back .round { visibility: hidden }
+  .way-back { position: absolute; top: 6px; right: 14px; height: 32px; min-height: 0; padding-inline: 8px; font-size: 0.82rem }
+}

@@ -9,7 +9,7 @@ import ./words
 pub view Panel() {
   live leader = if play.game.outcome is :won(winner) { winner } else { play.game.thrower() }
 
-  <section class="panel" aria-label="The game">
+  <section class="panel" class.has-way-back={play.can_go_back} aria-label="The game">
     <div class="turn child-{@leader.name}">
       <h2 role="status">{play.voice.headline(play.game)}</h2>
       if play.game.outcome == :playing {
