@@ -16,6 +16,8 @@ const phones: List<Screen> = [
   Screen { width: 390, height: 664 },
 ]
 
+const desktop = Screen { width: 1280, height: 800, is_touched: false }
+
 fn open_on(screen: Screen, bout: Bout = Bout { rival: none }) -> BrowserTab {
   tab = open_blank_tab()
   if screen.is_touched { tab.add_touch_screen() }
@@ -119,4 +121,18 @@ test "on a phone, any tree shows any ending's sentence, and aiming moves and cov
 
     tab.close()
   }
+}
+
+// Whether the tree's name is all there, and inside its button.
+fn is_name_whole(tab: BrowserTab) -> Bool {
+  (name, button) =
+    (tab.bounding_box(css(".choices span")), tab.bounding_box(css(".choices button")))
+  not tab.overflows_horizontally(css("html, .choices, .choices button, .choices span"))
+    and button.y <= name.y
+    and name.y + name.height <= button.y + button.height
+}
+
+test "Grandfather Oak's name is shown whole" {
+  tab = open_on(desktop, Bout { site: :puzzle(:grandfather), rival: none })
+  expect tab.is_visible("9. Grandfather Oak") and is_name_whole(tab)
 }
