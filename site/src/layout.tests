@@ -3,9 +3,11 @@ import json
 import random
 import test_tabs { BrowserTab, css, open_blank_tab }
 import ./helpers { choose, fork, headline, wait_for_calm, way_back }
-import ./rules/bout { Bout }
+import ./rules/bout { Bout, Site }
+import ./rules/deal { Deal }
 import ./rules/game { Outcome, Throw }
 import ./rules/orchard { Puzzle }
+import ./rules/species { Species }
 
 with test_tabs
 
@@ -135,4 +137,18 @@ fn is_name_whole(tab: BrowserTab) -> Bool {
 test "Grandfather Oak's name is shown whole" {
   tab = open_on(desktop, Bout { site: :puzzle(:grandfather), rival: none })
   expect tab.is_visible("9. Grandfather Oak") and is_name_whole(tab)
+}
+
+fn wild_sites() -> List<Site> {
+  Species.all.map(species => Site.wild(Deal { species, pair_count: 2, seed: 0 }))
+}
+
+test "every tree's name is shown whole, on every screen" {
+  set_time_limit(120s)
+  screen = each(phones + [desktop])
+  for site in Puzzle.all.map(puzzle => Site.puzzle(puzzle)) + wild_sites() {
+    tab = open_on(screen, Bout { site, rival: :wren })
+    expect is_name_whole(tab)
+    tab.close()
+  }
 }
