@@ -1,7 +1,7 @@
 // What has to be in view, and readable, on a desktop and on small phones.
 import json
 import random
-import test_tabs { BrowserTab, css, open_blank_tab }
+import test_tabs { BoundingBox, BrowserTab, css, open_blank_tab }
 import ./helpers { choose, fork, headline, wait_for_calm, way_back }
 import ./rules/bout { Bout, Site }
 import ./rules/deal { Deal }
@@ -151,4 +151,25 @@ test "every tree's name is shown whole, on every screen" {
     expect is_name_whole(tab)
     tab.close()
   }
+}
+
+// Red's flip-flop and Blue's clog are on B, and Red is aiming the skate at G.
+fn aim_at_the_oak() -> BrowserTab {
+  tab = open_on(desktop, Bout { site: :puzzle(:grandfather), rival: none })
+  helpers.throw(tab, "flip-flop", 'B')
+  helpers.throw(tab, "clog", 'B')
+  helpers.pick(tab, "skate")
+  tab.hover(fork('G'))
+  tab
+}
+
+fn do_touch(some_boxes: [BoundingBox], others: [BoundingBox]) -> Bool {
+  some_boxes.any(box => others.any(other => box.overlaps(other)))
+}
+
+test "a dip's note reads as a load, and keeps off the next fork" {
+  tab = aim_at_the_oak()
+  notes = tab.bounding_boxes(css(".change.dip"))
+  expect not do_touch(notes, tab.bounding_boxes(css("#fork-3 .tag, #fork-8 .tag")))
+  expect tab.texts(css(".change.dip")) == ["load 17 dips", "load 10 dips"]
 }
