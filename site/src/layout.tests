@@ -173,3 +173,31 @@ test "a dip's note reads as a load, and keeps off the next fork" {
   expect not do_touch(notes, tab.bounding_boxes(css("#fork-3 .tag, #fork-8 .tag")))
   expect tab.texts(css(".change.dip")) == ["load 17 dips", "load 10 dips"]
 }
+
+// Looks at the forecast of a skate at each fork in reach, on every puzzle.
+fn check_forecasts(screen: Screen, check: fn(BrowserTab)) {
+  for puzzle in Puzzle.all {
+    (tab, game) = (open_on(screen, Bout { site: :puzzle(puzzle), rival: none }), puzzle.deal.game())
+    helpers.pick(tab, "skate")
+    for number in 0..game.tree.forks.size {
+      if not game.can_reach(number) { continue }
+      tab.focus(fork(u8(Int('A') + number)))
+      check(tab)
+    }
+
+    tab.close()
+  }
+}
+
+test "no note hides a letter or a tag, or spills out of its own box" {
+  set_time_limit(120s)
+  check_forecasts(each(desktop, phones[0]), tab => {
+    notes = tab.bounding_boxes(css(".change"))
+    expect notes == tab.bounding_boxes(css(".change rect"))
+    expect not do_touch(notes, tab.bounding_boxes(css(".plate, .pin")))
+
+    // A note sits on the ring round its own tag, and on no other.
+    tags = tab.bounding_boxes(css(".tag"))
+    expect notes.all(note => tags.count(tag => note.overlaps(tag)) == 1)
+  })
+}
