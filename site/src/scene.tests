@@ -12,7 +12,7 @@ test "pointing at a fork shows the cascade, and changes nothing" {
   tab.hover(fork('G'))
   expect story(tab)
     == ["Red’s clog lands on G. Branch G dips, then B. Red gets back a clog and a sneaker."]
-  expect tab.texts(css(".change")) == ["dips at 4", "→ 6", "dips at 6", "→ 0"]
+  expect tab.texts(css(".change")) == ["load 4 dips", "→ 6", "load 6 dips", "→ 0"]
   expect tab.count(css(".drop")) == 3 and tab.count(css(".ghost-shoe")) == 3
   expect loads(tab) == first_loads
   tab.hover(css("h1"))

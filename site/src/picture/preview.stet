@@ -54,7 +54,7 @@ pub view Changes(game: Game, forecast: Forecast, forks: [Point]) {
   <g aria-hidden="true">
     for branch, at in forks key branch {
       if forecast.dips.first_where(dip => dip.branch == branch) is some(dip) {
-        <Change at={at} text="dips at {dip.load}" is_dip={true}/>
+        <Change at={at} text="load {dip.load}" is_dip={true}/>
       } else if @after[branch] != @before[branch] {
         <Change at={at} text="→ {@after[branch]}" is_dip={false}/>
       }
@@ -62,11 +62,20 @@ pub view Changes(game: Game, forecast: Forecast, forks: [Point]) {
   </g>
 }
 
+// There's room for seven characters before the next lane's tag, so a dip is said on a second line.
 view Change(at: Point, text: Str, is_dip: Bool) {
   live width = 16.0 + 8.4 * F64(text.char_count())
+  live height = if is_dip { 42.0 } else { 25.0 }
 
-  <g class="change" class.dip={is_dip} transform="translate({at.moved(-18.0, -41.0).svg()})">
-    <rect width={@width} height="25" rx="8"/>
-    <text x={@width / 2.0} y="18">{text}</text>
+  <g
+    class="change"
+    class.dip={is_dip}
+    transform="translate({at.moved(-18.0, -20.0 - @height).svg()})"
+  >
+    <rect width={@width} height={@height} rx="8"/>
+    <text x={@width / 2.0} y="18">
+      {text}
+      if is_dip { <tspan x={@width / 2.0} y="35">" dips"</tspan> }
+    </text>
   </g>
 }
