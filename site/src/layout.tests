@@ -201,3 +201,24 @@ test "no note hides a letter or a tag, or spills out of its own box" {
     expect notes.all(note => tags.count(tag => note.overlaps(tag)) == 1)
   })
 }
+
+fn are_apart(boxes: [BoundingBox]) -> Bool {
+  boxes.all(box => boxes.count(other => box.overlaps(other)) == 1)
+}
+
+fn ghosts_on_the_ground(tab: BrowserTab) -> List<BoundingBox> {
+  kid = tab.bounding_box(css(".kid.child-first"))
+  tab.bounding_boxes(css(".ghost-shoe")).filter(ghost => ghost.y > kid.y + kid.height / 2.0)
+}
+
+test "seven ghosts on the ground can be told apart" {
+  tab = aim_at_the_oak()
+  ghosts = ghosts_on_the_ground(tab)
+  expect ghosts.size == 7 and are_apart(ghosts)
+
+  // Red's flip-flop, skate, sneaker and welly, and Blue's clog, sneaker and welly.
+  for (shoe, owner) in [0, 2, 3, 5].map(n => (n, "first")) + [8, 10, 12].map(n => (n, "second")) {
+    outline = tab.attribute(css("#shoe-{shoe} .leather"), "d") else panic("a shoe has an outline")
+    expect tab.count(css(".ghost-shoe .child-{owner} .leather[d='{outline}']")) == 1
+  }
+}
