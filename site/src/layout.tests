@@ -222,3 +222,10 @@ test "seven ghosts on the ground can be told apart" {
     expect tab.count(css(".ghost-shoe .child-{owner} .leather[d='{outline}']")) == 1
   }
 }
+
+test "no forecast piles up its ghosts on the ground, or draws one off the screen" {
+  set_time_limit(120s)
+  check_forecasts(phones[0], tab => {
+    expect are_apart(ghosts_on_the_ground(tab)) and is_in_view(tab, phones[0], ".ghost-shoe")
+  })
+}
