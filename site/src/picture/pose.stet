@@ -13,6 +13,9 @@ const blanket_y: F64 = geometry.ground + 66.0
 // Shoes are drawn a little smaller on a blanket, so that seven fit.
 pub const blanket_scale = 0.86
 
+// The width that any shoe fits in, with its halo.
+const shoe_width = 64.0
+
 // Where a shoe is, and how many degrees its toe points down.
 pub data Spot { at: Point, tilt: F64 = 0.0, scale: F64 = 1.0, hangs_from: Size? = none }
 
@@ -45,6 +48,28 @@ fn spot_of(shoes: [Shoe], number: Size, forks: [Point]) -> Spot {
   right = (F64(rank) - F64(count - 1) / 2.0) * gap
   down = lace_length + if count > 2 and rank % 2 == 1 { 18.0 } else { 0.0 }
   Spot { at: forks[fork].moved(right, down), tilt: hanging_tilt, hangs_from: fork }
+}
+
+// The pose with these shoes moved sideways, until none overlaps another or the picture's edge. They
+// keep their order, and shrink only if there are too many to fit.
+pub fn Pose.spread_out(self, numbers: [Size]) -> Pose {
+  row = numbers.sorted_by(number => @spots[number].at.x)
+  step = min(shoe_width, geometry.width / F64(max(row.size, 1)))
+  slack = max(geometry.width - step * F64(row.size), 0.0)
+
+  // The spare room to the left of each shoe. Where two overlap, the later one has less.
+  spare = List.filled_by(row.size, i => @spots[row[i]].at.x - step * (F64(i) + 0.5))
+  var spread = copy self
+  for i, number in row {
+    // Halfway between these, a heap spreads both ways.
+    pushed_right = spare[..=i].max() else spare[i]
+    pushed_left = spare[i..].min() else spare[i]
+    edit spot = spread.spots[number]
+    spot.at.x = ((pushed_left + pushed_right) / 2.0).clamp(0.0, slack) + step * (F64(i) + 0.5)
+    spot.scale = step / shoe_width
+  }
+
+  spread
 }
 
 // A shoe's own place on its blanket. The pairs are nearest the trunk.

@@ -11,7 +11,8 @@ pub view Trails(game: Game, throw: Throw) {
   live landings =
     film.beats(game, throw).filter(beat => beat.motion == :landing).map(beat => beat.to)
   live lodged = @landings[0]
-  live settled = @landings[@landings.size - 1]
+  // Shoes that fall down one lane land in a heap, where their ghosts couldn't be counted.
+  live settled = @landings[@landings.size - 1].spread_out(Forecast.of(game, throw).freed)
   live hand = kids.hand(game.thrower())
   live target = @lodged.forks[throw.fork]
   live peak = @hand.toward(@target, 0.35).moved(0.0, -260.0)
@@ -36,8 +37,10 @@ pub view Trails(game: Game, throw: Throw) {
 
 view Drop(from: Point, to: Point, ...g) {
   live tip = to.moved(0.0, -30.0)
-  live line =
-    "M {from.svg()} C {from.moved(0.0, 50.0).svg()} {@tip.moved(0.0, -40.0).svg()} {@tip.svg()}"
+
+  // It keeps to its lane for as long as it can, and only then turns toward its ghost.
+  live bend = Point { x: from.x, y: @tip.y - 10.0 }
+  live line = "M {from.svg()} C {@bend.svg()} {@tip.moved(0.0, -60.0).svg()} {@tip.svg()}"
 
   <g ...>
     <path class="casing" d={@line}/>
