@@ -8,6 +8,7 @@ path { fill: none; stroke-linecap: round; stroke-linejoin: round }
 .change rect { fill: var(--ink); stroke: #fff; stroke-width: 2 }
 .change text { fill: #fff; font-size: 16px; font-weight: 700; text-anchor: middle }
 .dip rect { fill: var(--strain) }
+.dip text { font-size: 15px }
 
 @media (prefers-reduced-motion: no-preference) {
   .trail { animation: march 0.5s linear 10 }

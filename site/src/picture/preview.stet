@@ -67,7 +67,7 @@ pub view Changes(game: Game, forecast: Forecast, forks: [Point]) {
 
 // There's room for seven characters before the next lane's tag, so a dip is said on a second line.
 view Change(at: Point, text: Str, is_dip: Bool) {
-  live width = 16.0 + 8.4 * F64(text.char_count())
+  live width = if is_dip { 70.0 } else { 16.0 + 8.4 * F64(text.char_count()) }
   live height = if is_dip { 42.0 } else { 25.0 }
 
   <g
