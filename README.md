@@ -9,7 +9,7 @@ It's written in Stet, whose pages are experimental. It has only been tried in Ch
 
 ## Playing
 
-Pick a shoe, and point at a fork to see what would fall and who would get what back. Click to throw. On a touch screen the first tap aims and the second throws. With a keyboard, Tab aims, Enter throws, S picks the next shoe, H gives a hint and U undoes, even while the list of rivals has the focus. A key that's held down acts once. A throw is always the one that was forecast, so a click or Enter on any other fork only aims there. On a phone as small as 360 by 640, the tree shrinks so that every fork, the shoes to throw and the sentence that says a throw wins, loses or draws are in view together.
+Pick a shoe, and point at a fork to see what would fall and who would get what back. A note over a tag gives the load that its branch would end up with, or the load that would make it dip. Click to throw. On a touch screen the first tap aims and the second throws. With a keyboard, Tab aims, Enter throws, S picks the next shoe, H gives a hint and U undoes, even while the list of rivals has the focus. A key that's held down acts once. A throw is always the one that was forecast, so a click or Enter on any other fork only aims there. On a phone as small as 360 by 640, the tree shrinks so that every fork, the shoes to throw and the sentence that says a throw wins, loses or draws are in view together.
 
 The orchard has nine trees that each hide a sure win in two to four throws, and any number of wild ones. Play a friend on the same screen, or one of three rivals. Beating a rival at a puzzle earns one, two or three stars, with or without hints. Choosing another tree or rival starts a new game.
 
@@ -82,7 +82,9 @@ A deal panics if its tree is out of order, or if it wouldn't start a game. Tests
 - That each puzzle can be won in the number of throws that it states and no fewer, and that a hint finds that win.
 - That wild trees differ. There are roughly 400,000, and nothing remembers the earlier ones, so a repeat is only unlikely.
 - That Pip and Mo look no further than the table says, and how a rival chooses when nothing is sure. Wren beats Mo and Mo beats Pip over a set of games.
-- All that the page draws and says, and that it passes the right game and the right foresight to the rules: the tags, the words of forecasts and hints, the animation, the pointer, touch and keys, that a throw is the one that was forecast, the Undo button and whose throws count as a person's, awarding stars and saving.
+- All that the page draws and says, and that it passes the right game and the right foresight to the rules: the tags, the words of forecasts and hints, the animation, the pointer, touch and keys, that a throw is the one that was forecast, the Undo button and whose throws count as a person's.
+- Saving, and awarding stars. Games are reloaded at drawn moments, and three tabs take drawn steps against a plain model of each one's game and offer. That "Duplicate tab" copies them is the browser's doing, and hasn't been tried.
+- What's in view and readable at 1280 by 800, 360 by 640 and 390 by 664: the warning, the trees' names, and a forecast's notes and ghosts. That's measured in whatever font the test's browser has.
 - That rivals and hints work with no worker. The test takes it away through a port, so how a real browser reports that it has none has only been tried by hand.
 
 A game is tested with the sound on, but no test hears it.
@@ -91,7 +93,7 @@ A game is tested with the sound on, but no test hears it.
 
 | In site/src | What it has |
 |-|-|
-| rules/ | The game, the search, the rivals and the trees, with no vars or views |
+| rules/ | The game, the search, the rivals, the trees and what a tab keeps, with no vars or views |
 | picture/ | The SVG drawings, where everything goes, and the animation of a throw |
 | play.stet | The game in progress, and all that can be done to it |
 | thinking.stet | The port that runs a search in a worker |
@@ -100,4 +102,4 @@ A game is tested with the sound on, but no test hears it.
 
 A saved game is only a deal and a list of throws. So a change to how deals are made changes the puzzles, which their tests will notice.
 
-The page uses Stet's look, icons, dialogs, tooltips and shortcuts. It leaves out extra/undo, since the list of throws is already the history, and has to outlast a reload. The fields are always in daylight colors, so there's no dark mode.
+The page uses Stet's look, icons, dialogs, tooltips and shortcuts. It leaves out extra/undo, since the list of throws is already the history, and has to outlast a reload. "Back to last game" is a plain button and not a toast, since it lasts until a throw and a toast could cover the shoes on a phone. The fields are always in daylight colors, so there's no dark mode.
