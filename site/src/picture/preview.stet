@@ -11,6 +11,7 @@ pub view Trails(game: Game, throw: Throw) {
   live landings =
     film.beats(game, throw).filter(beat => beat.motion == :landing).map(beat => beat.to)
   live lodged = @landings[0]
+
   // Shoes that fall down one lane land in a heap, where their ghosts couldn't be counted.
   live settled = @landings[@landings.size - 1].spread_out(Forecast.of(game, throw).freed)
   live hand = kids.hand(game.thrower())
