@@ -22,10 +22,35 @@ The orchard has nine trees that each hide a sure win in two to four throws, and 
 
 In looking ahead, a missed turn counts as a throw, and an ending is in sight only if the game is over by the last throw that's counted. Very rarely, a child is left with nothing but throws that hand over the game. That ending comes a turn after the winner's last throw, so it counts as one throw more: Pip doesn't see it coming, and a hint may promise a win in two throws that takes only one. "Soonest" and "longest" are counted in the same way, so two endings that are a single turn apart may count as equal. That's meant: the rivals and hints needn't count single turns.
 
+## Looking back
+
+"Look back" works once a game has a throw, while no cascade is showing and the game is over or awaits a person. It opens at the first throw, and shows the tree and the shoes as they were just before it, with its forecast, its story and its mark. Previous and Next step through both children's throws, and stop at the ends. So do the left and right arrow keys, unless the list of rivals has the focus. Choosing a throw in the list goes to it, and Done or Escape returns to the game.
+
+Meanwhile no throw can be made, and Hint, Undo, S, H and U do nothing. A hint that was still being searched for is dropped. Looking back changes no game, offer or star. A reload, a new tree, a new rival, Start over or "Back to last game" ends it, and treats the whole game as it always does.
+
+Every throw, a rival's too, gets the first of these marks that fits. **A mark sees no further than a hint,** and counts throws in the same way, so a throw that's "Safe for now" may still lose in the end.
+
+| Mark | When |
+|-|-|
+| Wins | It wins at once. |
+| Sure win in N | It makes sure of a win in sight. N is the fewest throws, counting this one, even if another throw was quicker. |
+| Missed a win in N | A hint would have promised a win in N. It adds ", and walked into a loss" if the other child can now force a win in sight. |
+| No way out | A hint would have been bleak. |
+| Walked into a loss | The other child can now force a win in sight. |
+| Draws | It ends the game. |
+| Safe for now | Any other throw. |
+
+A missed win and "Walked into a loss" are slips. The list shows marks only while you look back, and gives each slip a warning sign. At a slip, "Show better throw" swaps the forecast and the story for those of the throw that a hint would give there, until it's pressed again or you go to another throw. Marks arrive one by one, earliest first, and until then a throw says "Thinking…".
+
+At a person's throw, "Try from here" ends the looking and cuts the game back to just before that throw, with the same tree and rival. Play goes on as usual, and can earn stars.
+
+On a phone as small as 360 by 640, every fork, the mark, Previous and Next are in view together, and stepping doesn't move those buttons.
+
 ## What's kept
 
 - A throw, a person's or a rival's, counts as it leaves the hand, along with any stars that it wins. So a reload or a new tree during its cascade loses neither. Undo takes back a throw that's in the air, and never removes stars.
-- A new tree, a new rival or Start over replaces the game without asking. If that game was unfinished and had a throw, "Back to last game" restores its tree, rival and throws, and a rival whose turn it was goes on to throw. The offer outlasts a reload and further changes of tree or rival. It ends when it's used, or when a throw is made in the new game, even one that's then undone.
+- A new tree, a new rival or Start over replaces the game without asking. If that game was unfinished and had a throw, "Back to last game" restores its tree, rival and throws, and a rival whose turn it was goes on to throw. "Try from here" offers the whole game in the same way, even a finished one.
+- An offer ends only when it's used, or when a throw is made, even one that's then undone. Until then it outlasts a reload, and nothing replaces it: not Undo, another "Try from here", Start over, or a new tree or rival.
 - Each tab reloads to its own game and its own offer, even if it has no throw yet. A newly opened tab carries on from the game that changed last in any tab, with no offer. A browser's "Duplicate tab" counts as a reload, so the copy starts with its original's game and offer. Stars are shared by all tabs.
 
 ## The rules
