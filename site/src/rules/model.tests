@@ -121,7 +121,7 @@ test "a dealt game goes as the plain one does" (deal: Deal, seed: u32) {
 
 // A few weak branches in three lanes, so that they overhang each other in ways that no species
 // does.
-fn tangle(edit rng: random.Rng) -> Tree {
+pub fn tangle(edit rng: random.Rng) -> Tree {
   var forks = List<Fork>()
   for number in 0..1 + rng.below(8) {
     parent = Size.of(rng.below(number + 1) - 1)
@@ -131,7 +131,7 @@ fn tangle(edit rng: random.Rng) -> Tree {
   Tree.of(forks) else panic("a tangle should be upright")
 }
 
-fn scattered_shoes(tree: Tree, edit rng: random.Rng) -> List<Shoe> {
+pub fn scattered_shoes(tree: Tree, edit rng: random.Rng) -> List<Shoe> {
   var shoes = List<Shoe>()
   for _ in 0..2 + rng.below(7) {
     (owner, kind) = (Child.all[rng.below(2)], Kind.all[rng.below(5)])

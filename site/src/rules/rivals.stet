@@ -52,13 +52,13 @@ spec fn is_lost_by(child: Child, game: Game) -> Bool {
 }
 
 // Whether a throw makes sure of a win by the time that the thrower has had this many turns.
-spec fn wins_within(game: Game, throw: Throw, rounds: Int) -> Bool {
+pub spec fn wins_within(game: Game, throw: Throw, rounds: Int) -> Bool {
   is_sure_to_win(game.after(throw), game.thrower(), game.turns_taken + 2 * rounds - 1)
 }
 
 // Whether a throw makes the other child sure of a win by the time that they've had this many
 // turns.
-spec fn loses_within(game: Game, throw: Throw, rounds: Int) -> Bool {
+pub spec fn loses_within(game: Game, throw: Throw, rounds: Int) -> Bool {
   is_sure_to_win(game.after(throw), game.thrower().other(), game.turns_taken + 2 * rounds)
 }
 
@@ -85,7 +85,7 @@ spec fn holds_out_longest(game: Game, advice: Advice?, sight: Int) -> Bool {
 }
 
 // Whether every throw makes the other child sure of a win that soon.
-spec fn is_doomed_within(game: Game, rounds: Int) -> Bool {
+pub spec fn is_doomed_within(game: Game, rounds: Int) -> Bool {
   every throw: Throw {
     if game.allows(throw) { loses_within(game, throw, rounds) }
   }
@@ -115,9 +115,9 @@ pub fn advise(game: Game, foresight: Foresight, seed: Int) -> Advice? {
     }
   }
 
-  // When it promises a win, there is one.
+  // When it promises a win, there is one, and it's in sight.
   claim if result is some(advice) and advice.prospect is :wins_within(rounds) {
-    rounds >= 1 and wins_within(game, advice.throw, rounds)
+    1 <= rounds <= max(foresight.attack, 1) and wins_within(game, advice.throw, rounds)
   }
 
   // It finds any sure win that's in sight, and takes the soonest.

@@ -9,6 +9,7 @@
 //           C2         |              240
 //              \       |        B6    220
 //                 A4 - | ------/      200
+import ./bout { Bout }
 import ./game { Game, Throw }
 import ./orchard { Puzzle }
 import ./shoes { Child, Kind, Shoe }
@@ -44,4 +45,37 @@ pub fn played(puzzle: Puzzle, throws: [(Size, Size)]) -> Game {
   var game = puzzle.deal.game()
   for (shoe, fork) in throws { game = game.after(Throw { shoe, fork }) }
   game
+}
+
+// The thrower's first shoe of a kind, at the fork with this letter.
+pub fn throw_of(game: Game, kind: Kind, letter: Char) -> Throw {
+  fork = Int(letter) - Int('A')
+  game.throws().first_where(throw => game.shoes[throw.shoe].kind == kind and throw.fork == fork)
+    else panic("that throw isn't allowed")
+}
+
+// A game between friends.
+pub fn bout_of(puzzle: Puzzle, throws: [(Kind, Char)]) -> Bout {
+  var bout = Bout { site: :puzzle(puzzle), rival: none }
+  for (kind, letter) in throws { bout = bout.followed_by(throw_of(bout.replay().1, kind, letter)) }
+  bout
+}
+
+// Red misses a win with the first throw, and wins after Blue's slip at the fourth.
+pub fn bumper_bout() -> Bout {
+  bout_of(:bumper, [(:skate, 'C'), (:skate, 'D'), (:clog, 'F'), (:skate, 'E'), (:skate, 'C'), (:clog, 'E'), (:skate, 'G')])
+}
+
+pub fn loss_to_wren() -> Bout {
+  Bout { ..bout_of(:windfall, [(:clog, 'A'), (:skate, 'E'), (:flip_flop, 'C'), (:skate, 'C')]), rival: :wren }
+}
+
+// Red misses a turn before the last throw, with which Blue wins.
+pub fn bout_with_missed_turn() -> Bout {
+  bout_of(:windfall, [(:flip_flop, 'B'), (:skate, 'E'), (:skate, 'G'), (:flip_flop, 'G'), (:clog, 'E'), (:sneaker, 'A'), (:clog, 'C')])
+}
+
+// Both children throw a skate that falls straight back, until they're called in.
+pub fn skates_until_dusk(puzzle: Puzzle, letter: Char) -> Bout {
+  bout_of(puzzle, List.filled(20, (Kind.skate, letter)))
 }
