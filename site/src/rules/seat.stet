@@ -1,4 +1,4 @@
-// All that one tab keeps: its bout, and the way back to one that was replaced.
+// All that one tab keeps: its bout, and the way back to one that was replaced or cut back.
 import json { Json }
 import ./bout { Bout, Site }
 import ./game { Throw }
@@ -6,7 +6,12 @@ import ./rivals { Rival }
 
 pub type Seat { pub readonly bout: Bout, pub readonly replaced: Bout? }
   // So going back never costs a throw.
-  claim if @replaced is not none { @bout.throws.is_empty() }
+  claim if @replaced is some(offer) { @bout.throws.is_empty() or is_start_of(@bout, offer) }
+
+fn is_start_of(part: Bout, whole: Bout) -> Bool {
+  part.throws.size <= whole.throws.size
+    and part == Bout { ..whole, throws: whole.throws[..part.throws.size] }
+}
 
 pub Seat is Json
 
@@ -31,21 +36,36 @@ pub fn Seat.taken_back(self) -> Seat {
 // A new bout, in place of this seat's.
 pub fn Seat.starting(self, site: Site, rival: Rival?) -> Seat {
   claim result.bout == Bout { site, rival, throws: [] }
-  claim result.replaced
-    == if @bout.replay().0.is_empty() {
-      @replaced
-    } else if @bout.replay().1.outcome == :playing {
-      some(@bout)
-    } else {
-      none
-    }
+  claim if @replaced is none {
+    result.replaced
+      == if not @bout.replay().0.is_empty() and @bout.replay().1.outcome == :playing {
+        some(@bout)
+      } else {
+        none
+      }
+  }
 
   // A second slip doesn't lose the game that the first one replaced.
   claim if @replaced is not none { result.replaced == @replaced }
 
   (turns, game) = @bout.replay()
   is_under_way = not turns.is_empty() and game.outcome == :playing
-  Seat { bout: Bout { site, rival }, replaced: if is_under_way { @bout } else { @replaced } }
+  Seat {
+    bout: Bout { site, rival },
+    replaced: if is_under_way and @replaced is none { @bout } else { @replaced },
+  }
+}
+
+// The bout with just its first few throws. The whole of it is offered, unless another already is.
+pub fn Seat.cut_back(self, kept: Size) -> Seat {
+  require kept < @bout.throws.size
+  claim result.bout == Bout { ..@bout, throws: @bout.throws[..kept] }
+  claim result.replaced == (@replaced else @bout)
+
+  // Trying again never loses a game, however often it's done.
+  claim result.gone_back().bout == (@replaced else @bout)
+
+  Seat { bout: Bout { ..@bout, throws: @bout.throws[..kept] }, replaced: @replaced else @bout }
 }
 
 pub fn Seat.gone_back(self) -> Seat {

@@ -7,8 +7,25 @@ test "only a game that has begun and isn't over is offered back" {
     == [none, some(bouts[1]), none]
 }
 
+test "a game that's cut back is offered whole, and nothing but a throw ends that offer" {
+  whole = Bout { rival: none, throws }
+  cut = Seat(whole).cut_back(1)
+  expect cut.bout == Bout { rival: none, throws: throws[..1] }
+  later = [cut, cut.cut_back(0), cut.taken_back(), cut.starting(:puzzle(:blossom), :mo)]
+  expect later.all(seat => seat.replaced == whole and seat.gone_back() == Seat(whole))
+  expect cut.followed_by(throws[1]).replaced is none
+}
+
+fn is_read(bout: Bout, replaced: Bout) -> Bool {
+  json.try_decode<Seat>("\{\"bout\":{json.encode(bout)},\"replaced\":{json.encode(replaced)}\}")
+    is not none
+}
+
 test "a saved seat that would offer to replace a throw isn't read" {
-  (begun, fresh) = (json.encode(Bout { throws: throws[..1] }), json.encode(Bout {}))
-  expect json.try_decode<Seat>("\{\"bout\":{fresh},\"replaced\":{begun}\}") is not none
-  expect json.try_decode<Seat>("\{\"bout\":{begun},\"replaced\":{begun}\}") is none
+  (begun, whole) = (Bout { throws: throws[..1] }, Bout { throws })
+  expect is_read(Bout {}, begun) and is_read(begun, whole)
+  expect not is_read(whole, begun)
+  expect not is_read(Bout { throws: [Throw { shoe: 0, fork: 0 }] }, whole)
+  expect not is_read(Bout { ..begun, rival: :mo }, whole)
+  expect not is_read(Bout { ..begun, site: :puzzle(:blossom) }, whole)
 }
