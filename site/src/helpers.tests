@@ -10,7 +10,9 @@
 //           D2           |          C4
 //              \         |         /
 //                 B3 --- | --- A7
+import json
 import test_tabs { BrowserTab, becomes_true, css, open_blank_tab, open_tab }
+import ./rules/bout { Bout }
 
 // Every frame costs a test some time, so this asks for few. Sound would need Chromium.
 pub fn open_game(against: Str = "vs a friend") -> BrowserTab {
@@ -28,6 +30,12 @@ pub fn open_saved(bout: Str) -> BrowserTab {
   tab.visit("/")
   tab.set_frame_rate(10)
   tab
+}
+
+// A new tab with this game, and the sound off.
+pub fn open_bout(bout: Bout) -> BrowserTab {
+  open_game().close()
+  open_saved(json.encode(bout))
 }
 
 pub fn reload(tab: BrowserTab) {
@@ -91,6 +99,14 @@ pub fn win_by_hints(tab: BrowserTab) {
   }
 
   expect headline(tab) == "You win!"
+}
+
+// Which throw is being looked back at, as in "Throw 1 of 7", or nothing.
+pub fn looked_at(tab: BrowserTab) -> Text { tab.texts(css(".stepper h2")).join("") }
+
+// Chooses a throw in the list, counting from 1.
+pub fn choose_throw(tab: BrowserTab, number: Int) {
+  tab.click(css(".diary li:nth-last-child({number}) button"))
 }
 
 pub const way_back = "Back to last game"

@@ -62,9 +62,14 @@
 .diary li + li { color: var(--muted-foreground) }
 .diary li::marker { color: var(--deep); font-weight: 700 }
 
-.way-back { flex: none }
-.tools button, .way-back { background: var(--sand) }
-.tools button:hover:enabled, .way-back:hover { background: var(--edge) }
+.diary li:has(button) { margin-bottom: 2px }
+.diary button { display: inline-block; width: 100%; padding: 3px 6px; border-radius: 8px; color: var(--ink); text-align: start; vertical-align: top; outline-offset: -2px }
+.diary button:hover { background: var(--sand) }
+.diary button[aria-current="true"] { background: var(--pale); box-shadow: inset 0 0 0 2px var(--bright) }
+
+.look-back, .way-back { flex: none }
+.tools button, .look-back, .way-back { background: var(--sand) }
+.tools button:hover:enabled, .look-back:hover:enabled, .way-back:hover { background: var(--edge) }
 
 @media (max-width: 699px), (max-height: 620px) {
   .panel { gap: 8px }

@@ -1,26 +1,19 @@
 // The controls beside the tree.
 import icons { Icon }
 import ./ending { Ending }
+import ./look_back { LookBack }
+import ./looking
 import ./picture/footwear { ShoeArt }
 import ./play
 import ./rules/game { rounds }
 import ./words
 
 pub view Panel() {
-  live leader = if play.game.outcome is :won(winner) { winner } else { play.game.thrower() }
-
   <section class="panel" class.has-way-back={play.can_go_back} aria-label="The game">
-    <div class="turn child-{@leader.name}">
-      <h2 role="status">{play.voice.headline(play.game)}</h2>
-      if play.game.outcome == :playing {
-        <p class="round">"Round {play.game.turns_taken / 2 + 1} of {rounds}"</p>
-      }
-    </div>
-    if play.game.outcome == :playing {
-      <Hand/>
-      <Outlook/>
+    if looking.place is some(place) and looking.turn is some(turn) {
+      <LookBack place={place} turn={turn}/>
     } else {
-      <Ending/>
+      <Standing/>
     }
     <div class="tools">
       <button
@@ -31,7 +24,7 @@ pub view Panel() {
         <Icon name={icons.lightbulb}/>"Hint"
       </button>
       <button
-        disabled={not play.has_begun}
+        disabled={not play.has_begun or looking.is_on}
         on.click={
           play.take_back()
           play.stop_pointing()
@@ -43,6 +36,16 @@ pub view Panel() {
         <Icon name={icons.rotate_ccw}/>"Start over"
       </button>
     </div>
+    if not looking.is_on {
+      <button
+        id="look-back"
+        class="look-back"
+        disabled={not looking.can_start}
+        on.click={looking.start()}
+      >
+        <Icon name={icons.search}/>"Look back"
+      </button>
+    }
     if play.can_go_back {
       <button class="way-back" on.click={play.go_back()}>
         <Icon name={icons.history}/>"Back to last game"
@@ -50,6 +53,24 @@ pub view Panel() {
     }
     if not play.turns.is_empty() { <Diary/> }
   </section>
+}
+
+// Whose throw it is and what they can do, or how the game ended.
+view Standing() {
+  live leader = if play.game.outcome is :won(winner) { winner } else { play.game.thrower() }
+
+  <div class="turn child-{@leader.name}">
+    <h2 role="status">{play.voice.headline(play.game)}</h2>
+    if play.game.outcome == :playing {
+      <p class="round">"Round {play.game.turns_taken / 2 + 1} of {rounds}"</p>
+    }
+  </div>
+  if play.game.outcome == :playing {
+    <Hand/>
+    <Outlook/>
+  } else {
+    <Ending/>
+  }
 }
 
 // What the throw that's being considered would do.
@@ -96,7 +117,16 @@ view Diary() {
   <ol class="diary" reversed aria-label="The throws so far" tabindex="0">
     for i in reverse 0..play.turns.size {
       turn = play.turns[i]
-      <li class="child-{turn.game.thrower().name}">{play.voice.story(turn.game, turn.throw)}</li>
+      story = play.voice.story(turn.game, turn.throw)
+      <li class="child-{turn.game.thrower().name}">
+        if looking.is_on {
+          <button class="plain" aria-current={looking.place == i} on.click={looking.go_to(i)}>
+            {story}
+          </button>
+        } else {
+          {story}
+        }
+      </li>
     }
   </ol>
 }

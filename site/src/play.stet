@@ -1,5 +1,6 @@
 // The game that's being played, and all that can be done to it.
 import storage
+import ./looking
 import ./picture/film
 import ./picture/pose { Pose }
 import ./rules/bout { Bout, Site }
@@ -32,7 +33,9 @@ var is_cascading = false
 live unshown_turn = if @is_cascading { @replay.0.last() } else { none }
 pub live in_the_air = @unshown_turn?.throw
 pub live turns = @replay.0[..@replay.0.size - if @is_cascading { 1 } else { 0 }]
-pub live game = @unshown_turn?.game else @replay.1
+
+// While looking back, it's the game as it was just before the throw that's being looked at.
+pub live game = looking.turn?.game else @unshown_turn?.game else @replay.1
 
 var frame: Pose? = none
 
@@ -40,14 +43,16 @@ var frame: Pose? = none
 pub var shaken: List<Size> = []
 
 pub live now = @frame else film.ready(@game, @shoe)
-live is_throw_due = @game.outcome == :playing and @in_the_air is none
+live is_throw_due = @game.outcome == :playing and @in_the_air is none and not looking.is_on
 pub live can_act = @is_throw_due and @bout.is_person(@game.thrower())
 pub live is_rivals_turn = @is_throw_due and not @can_act
 
 var picked: Size? = none
 
 // The shoe that's ready to throw: the one that was picked, or else the thrower's first.
-pub live shoe = match @picked {
+pub live shoe = looking.throw?.shoe else @picked_shoe
+
+live picked_shoe = match @picked {
   some(number) if @game.can_throw(number) => @picked
   else => @game.throws().first()?.shoe
 }
@@ -55,8 +60,9 @@ pub live shoe = match @picked {
 // The fork that has the pointer or the focus.
 var pointed: Size? = none
 
-// The throw that's being considered.
-pub live aim = if @pointed is some(fork) { throw_to(fork) } else { @hinted_throw }
+// The throw that's being considered, or looked back at.
+pub live aim = looking.throw
+  else if @pointed is some(fork) { throw_to(fork) } else { @hinted_throw }
 
 pub type Hint = unasked | wanted | given(Advice)
 
@@ -96,7 +102,7 @@ pub fn point_away_from(fork: Size) {
 
 // This is a person's only way to throw, so a throw is always the one that was forecast.
 pub fn throw_as_aimed() {
-  if @aim is some(throw) { let_fly(throw) }
+  if @can_act and @aim is some(throw) { let_fly(throw) }
 }
 
 // The throw and its stars are saved at once, since the cascade may never be shown to its end.
@@ -124,6 +130,10 @@ task throw_for_rival {
 
 pub fn ask_for_hint() {
   if @can_act { @hint = :wanted }
+}
+
+pub fn stop_searching() {
+  if @hint == :wanted { @hint = :unasked }
 }
 
 task find_hint {
@@ -190,6 +200,7 @@ fn end_turn() {
 }
 
 fn jump_to(next: Seat) {
+  looking.stop()
   @shaken = []
   end_turn()
   save(next)
@@ -203,7 +214,9 @@ fn begin(next: Seat) {
 pub live has_begun = not @replay.0.is_empty()
 
 // The aim stays, since U moves neither the pointer nor the focus.
-pub fn take_back() { jump_to(@seat.taken_back()) }
+pub fn take_back() {
+  if not looking.is_on { jump_to(@seat.taken_back()) }
+}
 
 pub fn start_over() { begin(@seat.starting(@bout.site, @bout.rival)) }
 pub fn play_against(rival: Rival?) { begin(@seat.starting(@bout.site, rival)) }

@@ -70,7 +70,8 @@ table press_of(is_touch: Bool, is_aimed_at: Bool) -> Press {
 view Fork(fork: Size, at: Point, load: Int) {
   live is_in_reach = play.game.can_reach(fork)
   live is_aimed_at = play.aim?.fork == fork
-  live would_spill = play.throw_to(fork) is some(throw) and not play.game.spills(throw).is_empty()
+  live throw_here = if @is_aimed_at { play.aim } else { play.throw_to(fork) }
+  live would_spill = @throw_here is some(throw) and not play.game.spills(throw).is_empty()
 
   // A finger can't hover, so its first tap on a fork only aims. That's settled as a press begins,
   // since the focus that it then brings aims too.

@@ -57,22 +57,34 @@ pub fn throw_of(game: Game, kind: Kind, letter: Char) -> Throw {
 // A game between friends.
 pub fn bout_of(puzzle: Puzzle, throws: [(Kind, Char)]) -> Bout {
   var bout = Bout { site: :puzzle(puzzle), rival: none }
-  for (kind, letter) in throws { bout = bout.followed_by(throw_of(bout.replay().1, kind, letter)) }
+  for (kind, letter) in throws {
+    bout = bout.followed_by(throw_of(bout.replay().1, kind, letter))
+  }
+
   bout
 }
 
 // Red misses a win with the first throw, and wins after Blue's slip at the fourth.
 pub fn bumper_bout() -> Bout {
-  bout_of(:bumper, [(:skate, 'C'), (:skate, 'D'), (:clog, 'F'), (:skate, 'E'), (:skate, 'C'), (:clog, 'E'), (:skate, 'G')])
+  bout_of(:bumper, [
+    (:skate, 'C'), (:skate, 'D'), (:clog, 'F'), (:skate, 'E'), (:skate, 'C'), (:clog, 'E'),
+    (:skate, 'G'),
+  ])
 }
 
 pub fn loss_to_wren() -> Bout {
-  Bout { ..bout_of(:windfall, [(:clog, 'A'), (:skate, 'E'), (:flip_flop, 'C'), (:skate, 'C')]), rival: :wren }
+  Bout {
+    ..bout_of(:windfall, [(:clog, 'A'), (:skate, 'E'), (:flip_flop, 'C'), (:skate, 'C')]),
+    rival: :wren,
+  }
 }
 
 // Red misses a turn before the last throw, with which Blue wins.
 pub fn bout_with_missed_turn() -> Bout {
-  bout_of(:windfall, [(:flip_flop, 'B'), (:skate, 'E'), (:skate, 'G'), (:flip_flop, 'G'), (:clog, 'E'), (:sneaker, 'A'), (:clog, 'C')])
+  bout_of(:windfall, [
+    (:flip_flop, 'B'), (:skate, 'E'), (:skate, 'G'), (:flip_flop, 'G'), (:clog, 'E'),
+    (:sneaker, 'A'), (:clog, 'C'),
+  ])
 }
 
 // Both children throw a skate that falls straight back, until they're called in.

@@ -1,0 +1,25 @@
+.stepper { display: grid; flex: none; grid-template-columns: 5.25rem 1fr 5.25rem; align-items: center }
+.stepper h2 { margin: 0; color: var(--deep); font-size: 1.05rem; text-align: center; white-space: nowrap }
+.stepper button { padding-inline: 4px }
+
+.actions { display: flex; flex: none; gap: 6px }
+.actions button { padding-inline: 8px; font-size: 0.82rem; white-space: nowrap }
+
+button:not(.primary) { background: var(--sand) }
+button:not(.primary, :disabled, [aria-disabled="true"]):hover { background: var(--edge) }
+
+/* This has room for a long story, so that the list under it stays where it is. */
+.telling {
+  flex: none;
+  min-height: 6.2rem;
+  margin: 0;
+  padding: 8px 12px;
+  border-radius: var(--radius);
+  background: var(--sand);
+  font-size: 0.9rem;
+  line-height: 1.4;
+}
+
+@media (max-width: 699px), (max-height: 620px) {
+  .telling { font-size: 0.82rem }
+}

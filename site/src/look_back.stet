@@ -1,0 +1,27 @@
+// The controls for looking back at a throw.
+import ./looking
+import ./play
+import ./rules/bout { Turn }
+
+pub view LookBack(place: Size, turn: Turn) {
+  <div class="stepper child-{turn.game.thrower().name}">
+    <Step by_throws={-1}>"Previous"</Step>
+    <h2 role="status">"Throw {place + 1} of {play.turns.size}"</h2>
+    <Step id="next-throw" by_throws={1}>"Next"</Step>
+  </div>
+  <div class="actions">
+    <button class="primary" on.click={looking.finish()}>"Done"</button>
+  </div>
+  <p class="telling" aria-live="polite">
+    if looking.throw is some(throw) {
+      <span class="story">{play.voice.story(turn.game, throw)}</span>
+    }
+  </p>
+}
+
+// At the end of the game it isn't `disabled`, which would take the focus away.
+view Step(by_throws: Int, children: view(), ...button) {
+  <button aria-disabled={not looking.can_step(by_throws)} on.click={looking.step(by_throws)} ...>
+    children()
+  </button>
+}
