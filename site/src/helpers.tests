@@ -38,6 +38,12 @@ pub fn open_bout(bout: Bout) -> BrowserTab {
   open_saved(json.encode(bout))
 }
 
+pub fn look_at(bout: Bout) -> BrowserTab {
+  tab = open_bout(bout)
+  tab.click("Look back")
+  tab
+}
+
 pub fn reload(tab: BrowserTab) {
   tab.reload()
   tab.set_frame_rate(10)
@@ -107,6 +113,17 @@ pub fn looked_at(tab: BrowserTab) -> Text { tab.texts(css(".stepper h2")).join("
 // Chooses a throw in the list, counting from 1.
 pub fn choose_throw(tab: BrowserTab, number: Int) {
   tab.click(css(".diary li:nth-last-child({number}) button"))
+}
+
+// The mark of the throw that's being looked at.
+pub fn mark_shown(tab: BrowserTab) -> Text { tab.texts(css(".judgment")).join("") }
+
+// The marks in the list, with the earliest first.
+pub fn marks_listed(tab: BrowserTab) -> List<Text> { tab.texts(css(".diary .mark")).reversed() }
+
+pub fn wait_for_marks(tab: BrowserTab) -> List<Text> {
+  expect becomes_true(60s, () => not marks_listed(tab).has("Thinking…"))
+  marks_listed(tab)
 }
 
 pub const way_back = "Back to last game"

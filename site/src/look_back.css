@@ -2,6 +2,11 @@
 .stepper h2 { margin: 0; color: var(--deep); font-size: 1.05rem; text-align: center; white-space: nowrap }
 .stepper button { padding-inline: 4px }
 
+.judgment { display: flex; flex: none; justify-content: center; margin: 0; font-size: 0.9rem }
+.mark { display: flex; align-items: center; gap: 5px; width: fit-content; padding-block: 2px; font-style: italic; line-height: 1.3 }
+.slip span { display: flex }
+.slip { padding-inline: 6px; border-radius: 6px; color: #fff; background: var(--strain); font-style: normal; font-weight: 700 }
+
 .actions { display: flex; flex: none; gap: 6px }
 .actions button { padding-inline: 8px; font-size: 0.82rem; white-space: nowrap }
 

@@ -1,7 +1,9 @@
 // The controls for looking back at a throw.
+import icons { Icon }
 import ./looking
 import ./play
 import ./rules/bout { Turn }
+import ./words
 
 pub view LookBack(place: Size, turn: Turn) {
   <div class="stepper child-{turn.game.thrower().name}">
@@ -9,6 +11,7 @@ pub view LookBack(place: Size, turn: Turn) {
     <h2 role="status">"Throw {place + 1} of {play.turns.size}"</h2>
     <Step id="next-throw" by_throws={1}>"Next"</Step>
   </div>
+  <p class="judgment" aria-live="polite"><MarkOf turn={turn}/></p>
   <div class="actions">
     <button class="primary" on.click={looking.finish()}>"Done"</button>
   </div>
@@ -24,4 +27,17 @@ view Step(by_throws: Int, children: view(), ...button) {
   <button aria-disabled={not looking.can_step(by_throws)} on.click={looking.step(by_throws)} ...>
     children()
   </button>
+}
+
+pub view MarkOf(turn: Turn) {
+  if looking.judgment_of(turn)?.mark is some(mark) {
+    <span class="mark" class.slip={mark.is_slip()}>
+      if mark.is_slip() {
+        <span role="img" aria-label="Slip"><Icon name={icons.triangle_alert}/></span>
+      }
+      {words.mark(mark)}
+    </span>
+  } else {
+    <span class="mark muted">"Thinking…"</span>
+  }
 }

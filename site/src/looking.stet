@@ -1,5 +1,8 @@
 // Looking back at the throws of the game. Nothing here is saved, and nothing here changes the game.
 import ./play
+import ./rules/bout { Turn }
+import ./rules/marks { Judgment }
+import ./thinking
 
 // The number of the throw that's being looked at, from 0.
 pub var place: Size? = none
@@ -35,4 +38,31 @@ pub fn finish() {
   stop()
   play.stop_pointing()
   Window.focus("look-back")
+}
+
+// A judgment is kept under the position and the throw that it's about, so it can't be shown with
+// any other, however late it arrives.
+var judgments = Map<Turn, Judgment>()
+
+pub fn judgment_of(judged: Turn) -> Judgment? { @judgments.get(judged) }
+
+task judge_throws {
+  run while @is_on
+  restart on play.bout
+
+  loop {
+    number = play.turns.find_where(other => not @judgments.has(other)) else return
+    next = copy play.turns[number]
+    judgment = await thinking.judge_in_worker(play.bout, number) else await judge_here(next)
+    @judgments[next] = judgment
+  }
+}
+
+// With no worker a search holds up the whole page, so each one waits for a lull in the stepping.
+fn judge_here(next: Turn) -> Judgment {
+  loop {
+    before = copy @place
+    await sleep(200ms)
+    if @place == before { return marks.judge(next.game, next.throw) }
+  }
 }

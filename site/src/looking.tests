@@ -1,18 +1,12 @@
-import test_tabs { BrowserTab, becomes_true, css, open_tab, wait }
+import test_tabs { BrowserTab, css, open_tab, wait }
 import ./helpers {
-  choose, diary, fork, choose_throw, headline, loads, looked_at, open_bout, open_game, pick, reload,
-  story, throw, wait_for_calm, way_back,
+  choose, diary, fork, choose_throw, headline, look_at, looked_at, open_bout, open_game, pick,
+  reload, story, throw, wait_for_calm, way_back,
 }
 import ./rules/bout { Bout }
 import ./rules/samples { bout_of, bumper_bout, loss_to_wren }
 
 with test_tabs
-
-fn look_at(bout: Bout) -> BrowserTab {
-  tab = open_bout(bout)
-  tab.click("Look back")
-  tab
-}
 
 fn tags_a_and_e(tab: BrowserTab) -> (Text, Text) {
   tags = tab.texts(css(".load"))
@@ -122,7 +116,7 @@ fn look_at_one_throw() -> BrowserTab {
 
 test "no throw, hint or undo gets through, and Escape or a reload shows the game as it was" {
   tab = look_at_one_throw()
-  wait(1s)
+  expect helpers.wait_for_marks(tab) == ["Sure win in 3"] and tab.count(css(".slip")) == 0
   before = (tab.screen(), forecast(tab))
   expect looked_at(tab) == "Throw 1 of 1" and tab.is_disabled("Hint") and tab.is_disabled("Undo")
   for letter in "AG".bytes {

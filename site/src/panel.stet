@@ -1,7 +1,7 @@
 // The controls beside the tree.
 import icons { Icon }
 import ./ending { Ending }
-import ./look_back { LookBack }
+import ./look_back { LookBack, MarkOf }
 import ./looking
 import ./picture/footwear { ShoeArt }
 import ./play
@@ -122,6 +122,7 @@ view Diary() {
         if looking.is_on {
           <button class="plain" aria-current={looking.place == i} on.click={looking.go_to(i)}>
             {story}
+            <MarkOf turn={turn}/>
           </button>
         } else {
           {story}

@@ -3,6 +3,7 @@ import ./picture/tags { letter }
 import ./rules/bout { Bout, Site }
 import ./rules/forecast { Forecast }
 import ./rules/game { Game, Throw, rounds }
+import ./rules/marks { Mark }
 import ./rules/rivals { Prospect, Rival }
 import ./rules/shoes { Child, Kind, has_pair }
 
@@ -113,6 +114,17 @@ pub table prospect(prospect: Prospect) -> Text {
   :wins_within(throws) => "A sure win in {throws} throws:"
   :open                => "No win in sight, but safe for now:"
   :bleak               => "Bleak, but this holds out longest:"
+}
+
+pub table mark(mark: Mark) -> Text {
+  :wins                      => "Wins"
+  :sure_win(throws)          => "Sure win in {throws}"
+  :missed_win(throws, false) => "Missed a win in {throws}"
+  :missed_win(throws, true)  => "Missed a win in {throws}, and walked into a loss"
+  :no_way_out                => "No way out"
+  :walked_into_loss          => "Walked into a loss"
+  :draws                     => "Draws"
+  :safe                      => "Safe for now"
 }
 
 // Why a game is over, given its last throw.
