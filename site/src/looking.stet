@@ -58,11 +58,14 @@ task judge_throws {
   }
 }
 
-// With no worker a search holds up the whole page, so each one waits for a lull in the stepping.
+// With no worker a search holds up the whole page, so it lets any press through first, and after
+// a step it waits until the stepping has stopped.
 fn judge_here(next: Turn) -> Judgment {
+  var pause = 100ms
   loop {
     before = copy @place
-    await sleep(200ms)
+    await sleep(pause)
     if @place == before { return marks.judge(next.game, next.throw) }
+    pause = 1s
   }
 }

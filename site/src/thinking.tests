@@ -24,13 +24,12 @@ test "hints and rivals work with no worker to be had" with test_tabs, Thinker = 
 test "marks are the same with no worker, and give way to stepping"
     with test_tabs, Thinker = NoWorker {} {
   tab = look_at(loss_to_wren())
-  for _ in 0..3 {
-    wait(150ms)
+  for pause in [50ms, 900ms, 900ms] {
+    wait(pause)
     tab.press("right")
   }
 
-  expect looked_at(tab) == "Throw 4 of 4"
-    and marks_listed(tab).count(mark => mark == "Thinking…") >= 3
+  expect looked_at(tab) == "Throw 4 of 4" and marks_listed(tab).all(mark => mark == "Thinking…")
   expect wait_for_marks(tab)
     == ["Missed a win in 2, and walked into a loss", "Sure win in 2", "No way out", "Wins"]
 }
