@@ -82,6 +82,14 @@ pub fn headline(tab: BrowserTab) -> Text { tab.texts(css(".turn h2")).join("") }
 // The forecast that's showing, if there is one.
 pub fn story(tab: BrowserTab) -> List<Text> { tab.texts(css(".story")) }
 
+// All that the picture and the story say of a throw.
+pub fn forecast(tab: BrowserTab) -> List<Text> {
+  shoes = List.filled_by(tab.count(css(".shoe")), number => css("#shoe-{number}"))
+  tab.texts(css(".load, .change, .story"))
+    + shoes.map(shoe => tab.attribute(shoe, "transform") else panic("a shoe has a place"))
+    + [tab.attribute(css(".trails > .trail"), "d") else panic("a forecast has a trail")]
+}
+
 // The throws so far, with the latest first.
 pub fn diary(tab: BrowserTab) -> List<Text> { tab.texts(css(".diary li")) }
 

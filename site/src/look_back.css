@@ -12,6 +12,9 @@
 
 button:not(.primary) { background: var(--sand) }
 button:not(.primary, :disabled, [aria-disabled="true"]):hover { background: var(--edge) }
+button[aria-pressed="true"], button[aria-pressed="true"]:hover:enabled { color: var(--paper); background: var(--ink) }
+
+.instead { display: block }
 
 /* This has room for a long story, so that the list under it stays where it is. */
 .telling {

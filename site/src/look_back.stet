@@ -14,8 +14,17 @@ pub view LookBack(place: Size, turn: Turn) {
   <p class="judgment" aria-live="polite"><MarkOf turn={turn}/></p>
   <div class="actions">
     <button class="primary" on.click={looking.finish()}>"Done"</button>
+    if looking.better is not none {
+      <button aria-pressed={looking.is_showing_better} on.click={looking.toggle_better()}>
+        "Show better throw"
+      </button>
+    }
   </div>
   <p class="telling" aria-live="polite">
+    // The mark is still that of the throw that was made, so this says which that was.
+    if looking.is_showing_better {
+      <strong class="instead">{words.instead_of(turn.game, turn.throw)}</strong>
+    }
     if looking.throw is some(throw) {
       <span class="story">{play.voice.story(turn.game, throw)}</span>
     }

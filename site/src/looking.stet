@@ -10,8 +10,12 @@ pub var place: Size? = none
 pub live is_on = @place is not none
 pub live turn = if @place is some(number) { play.turns.get(number) } else { none }
 
+// At a slip, the throw that a hint would have given.
+pub live better = if @turn is some(turn) { judgment_of(turn)?.better } else { none }
+pub var is_showing_better = false
+
 // The throw whose forecast and story are shown.
-pub live throw = @turn?.throw
+pub live throw = if @is_showing_better { @better } else { @turn?.throw }
 
 pub live can_start = play.has_begun and (play.can_act or play.game.outcome != :playing)
 
@@ -22,7 +26,10 @@ pub fn start() {
   Window.focus("next-throw")
 }
 
-pub fn go_to(number: Size) { @place = number }
+pub fn go_to(number: Size) {
+  if @place != number { @is_showing_better = false }
+  @place = number
+}
 
 pub fn can_step(step: Int) -> Bool {
   @place is some(number) and 0 <= number + step < play.turns.size
@@ -32,7 +39,14 @@ pub fn step(by_throws: Int) {
   if @place is some(number) and can_step(by_throws) { go_to(number + by_throws) }
 }
 
-pub fn stop() { @place = none }
+pub fn toggle_better() {
+  @is_showing_better = not @is_showing_better and @better is not none
+}
+
+pub fn stop() {
+  @place = none
+  @is_showing_better = false
+}
 
 pub fn finish() {
   stop()

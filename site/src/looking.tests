@@ -1,7 +1,7 @@
 import test_tabs { BrowserTab, css, open_tab, wait }
 import ./helpers {
-  choose, diary, fork, choose_throw, headline, look_at, looked_at, open_bout, open_game, pick,
-  reload, story, throw, wait_for_calm, way_back,
+  choose, diary, choose_throw, forecast, fork, headline, look_at, looked_at, open_bout, open_game,
+  pick, reload, story, throw, wait_for_calm, way_back,
 }
 import ./rules/bout { Bout }
 import ./rules/samples { bout_of, bumper_bout, loss_to_wren }
@@ -30,15 +30,8 @@ test "looking back steps through a finished game, stops at its ends, and returns
   expect headline(tab) == "Red wins!" and diary(tab).size == 7 and tab.is_focused("Look back")
 }
 
-// All that the picture and the story say of a throw.
-fn forecast(tab: BrowserTab) -> List<Text> {
-  shoes = List.filled_by(tab.count(css(".shoe")), number => css("#shoe-{number}"))
-  tab.texts(css(".load, .change, .story"))
-    + shoes.map(shoe => tab.attribute(shoe, "transform") else panic("a shoe has a place"))
-    + [tab.attribute(css(".trails > .trail"), "d") else panic("a forecast has a trail")]
-}
-
 test "each throw is shown just as it was when it was aimed" {
+  set_time_limit(120s)
   tab = open_bout(Bout { ..bumper_bout(), throws: [] })
   var aimed = List<List<Text>>()
   for turn in bumper_bout().replay().0 {

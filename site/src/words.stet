@@ -127,6 +127,10 @@ pub table mark(mark: Mark) -> Text {
   :safe                      => "Safe for now"
 }
 
+pub fn instead_of(game: Game, slip: Throw) -> Text {
+  "The {game.shoes[slip.shoe].kind.label} at {letter(slip.fork)} was the slip. This is better:"
+}
+
 // Why a game is over, given its last throw.
 pub fn Voice.verdict(self, game: Game, throw: Throw) -> Text {
   end = game.after(throw)
