@@ -56,6 +56,13 @@ pub fn choose(tab: BrowserTab, title: Str) {
   tab.click(css(".plot b", text: title))
 }
 
+pub fn windfall_stars(tab: BrowserTab) -> Text {
+  open_orchard(tab)
+  stars = tab.texts(css(".stars"))[0]
+  tab.click("Close")
+  stars
+}
+
 pub fn fork(letter: u8) -> Text { css("#fork-{Int(letter) - Int('A')}") }
 
 pub fn pick(tab: BrowserTab, shoe: Str) { tab.click(css(".hand button span", text: shoe)) }

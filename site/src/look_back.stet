@@ -14,6 +14,7 @@ pub view LookBack(place: Size, turn: Turn) {
   <p class="judgment" aria-live="polite"><MarkOf turn={turn}/></p>
   <div class="actions">
     <button class="primary" on.click={looking.finish()}>"Done"</button>
+    <button disabled={not looking.can_try} on.click={looking.try_from_here()}>"Try from here"</button>
     if looking.better is not none {
       <button aria-pressed={looking.is_showing_better} on.click={looking.toggle_better()}>
         "Show better throw"

@@ -1,4 +1,4 @@
-// Looking back at the throws of the game. Nothing here is saved, and nothing here changes the game.
+// Looking back at the throws of the game. Nothing here is saved.
 import ./play
 import ./rules/bout { Turn }
 import ./rules/marks { Judgment }
@@ -52,6 +52,12 @@ pub fn finish() {
   stop()
   play.stop_pointing()
   Window.focus("look-back")
+}
+
+pub live can_try = @turn is some(turn) and play.bout.is_person(turn.game.thrower())
+
+pub fn try_from_here() {
+  if @can_try and @place is some(number) { play.cut_back(number) }
 }
 
 // A judgment is kept under the position and the throw that it's about, so it can't be shown with

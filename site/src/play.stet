@@ -226,6 +226,8 @@ pub fn visit_wild_tree() {
   visit(:wild(orchard.wild_deal(u32(Random.below(1_000_000)))))
 }
 
+pub fn cut_back(kept: Size) { begin(@seat.cut_back(kept)) }
+
 pub live can_go_back = @seat.replaced is not none
 
 pub fn go_back() { begin(@seat.gone_back()) }

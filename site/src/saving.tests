@@ -2,18 +2,11 @@
 import random
 import test_tabs { BrowserTab, css, wait }
 import ./helpers {
-  choose, diary, fork, headline, is_calm, open_game, open_orchard, pick, reload, throw,
-  throw_as_hinted, way_back,
+  choose, diary, fork, headline, is_calm, open_game, pick, reload, throw, throw_as_hinted, way_back,
+  windfall_stars,
 }
 
 with test_tabs
-
-fn windfall_stars(tab: BrowserTab) -> Text {
-  open_orchard(tab)
-  stars = tab.texts(css(".stars"))[0]
-  tab.click("Close")
-  stars
-}
 
 // A game against Wren, just as the winning throw leaves the hand.
 fn throw_to_beat_wren() -> BrowserTab {

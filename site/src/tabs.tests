@@ -50,10 +50,20 @@ fn seen(tab: BrowserTab) -> Seen {
 // A tab, with the game that it should have and the one that it should offer.
 data Player { tab: BrowserTab, game: Seen, offer: Seen? = none }
 
-type Step = throw | undo | start_over | new_tree | new_rival | go_back | reload | reopen
+type Step =
+  | throw
+  | undo
+  | start_over
+  | new_tree
+  | new_rival
+  | go_back
+  | look
+  | try_again
+  | reload
+  | reopen
 
 // These are likelier than the rest, so that games get somewhere and offers are taken.
-const steps: List<Step> = [:throw, :throw, :throw, :go_back] + Step.all
+const steps: List<Step> = [:throw, :throw, :throw, :throw, :go_back, :try_again] + Step.all
 
 fn is_over(tab: BrowserTab) -> Bool { tab.count(css(".ending")) == 1 }
 
@@ -70,6 +80,13 @@ fn take_step(tab: BrowserTab, step: Step, edit rng: random.Rng) {
     :new_rival =>
       tab.type("Rival", if tab.value("Rival") == "pip" { "vs a friend" } else { "vs Pip ★" })
     :go_back => if tab.is_visible(way_back) { tab.click(way_back) }
+    :look | :try_again => if tab.is_enabled("Look back") {
+      tab.click("Look back")
+      for _ in 0..rng.below(4) { tab.press("right") }
+      for key in ["s", "h", "u"] { tab.press(key) }
+      while not tab.is_enabled("Try from here") { tab.press("left") }
+      tab.click(if step == :look { "Done" } else { "Try from here" })
+    }
     :reload => reload(tab)
     :reopen => tab.close()
   }
@@ -97,11 +114,18 @@ test "whatever three tabs do, each keeps its own game and its own way back" {
       :start_over | :new_tree | :new_rival => {
         player.game = seen(tab)
         if player.game != before and not before.throws.is_empty() and not was_over {
-          player.offer = before
+          player.offer = player.offer else before
         }
       }
+      :try_again => if not before.throws.is_empty() {
+        player.game = seen(tab)
+        player.offer = player.offer else before
+        cut = before.throws.size - player.game.throws.size
+        expect cut > 0
+          and player.game == Seen { ..before, loads: loads(tab), throws: before.throws[cut..] }
+      }
       :go_back => player.game = player.offer.take() else before
-      :reload => {}
+      :look | :reload => {}
       :reopen => player = Player { tab: new_tab(), game: latest }
     }
 
@@ -131,4 +155,18 @@ test "a game and stars that were saved before tabs had their own still open" {
 
   helpers.open_orchard(tab)
   expect tab.texts(css(".stars"))[0] == "★★☆"
+}
+
+test "an offer that was saved before games could be cut back still opens" {
+  tab = test_tabs.open_blank_tab()
+  tab.store(
+    :session,
+    "seat",
+    `{"bout":{"site":{"puzzle":"blossom"},"rival":"mo","throws":[]},"replaced":{"site":{"puzzle":"windfall"},"rival":null,"throws":[{"shoe":0,"fork":0}]}}`,
+  )
+  tab.visit("/")
+  expect tab.is_visible("2. Blossom Time")
+  tab.click(way_back)
+  expect tab.is_visible("1. Windfall")
+    and diary(tab) == ["Red’s flip-flop lands on A. Nothing dips."]
 }
