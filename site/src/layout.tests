@@ -7,6 +7,7 @@ import ./rules/bout { Bout, Site }
 import ./rules/deal { Deal }
 import ./rules/game { Outcome, Throw }
 import ./rules/orchard { Puzzle }
+import ./rules/samples
 import ./rules/species { Species }
 
 with test_tabs
@@ -228,4 +229,71 @@ test "no forecast piles up its ghosts on the ground, or draws one off the screen
   check_forecasts(phones[0], tab => {
     expect are_apart(ghosts_on_the_ground(tab)) and is_in_view(tab, phones[0], ".ghost-shoe")
   })
+}
+
+// Looks back, and steps to the last throw by tapping one spot.
+fn step_through(screen: Screen, bout: Bout) {
+  tab = open_on(screen, bout)
+  tab.tap("Look back")
+  buttons = tab.bounding_boxes(css(".stepper button, .summary button"))
+  _ = helpers.wait_for_marks(tab)
+  for number in 1..=bout.throws.size {
+    expect helpers.looked_at(tab) == "Throw {number} of {bout.throws.size}"
+    expect tab.count(css(".fork")) == 9 and tab.count(css(".judgment .mark")) == 1
+    expect is_in_view(tab, screen, ".fork, .judgment .mark, .stepper button, .actions button")
+    expect tab.bounding_boxes(css(".stepper button, .summary button")) == buttons
+    expect not tab.overflows_horizontally(css("html, .stepper h2, .actions"))
+    tab.finger_down("Next", 10.0, 10.0)
+    tab.finger_up()
+  }
+}
+
+test "a phone shows the forks, the mark, Previous and Next together, and stepping moves none" {
+  set_time_limit(120s)
+  step_through(
+    each(phones),
+    each(samples.bumper_bout(), samples.loss_to_wren(), samples.skates_until_dusk(:windfall, 'D')),
+  )
+}
+
+test "the longest count of throws fits between Previous and Next on a desktop" {
+  tab = open_on(desktop, samples.skates_until_dusk(:windfall, 'D'))
+  tab.click("Look back")
+  helpers.choose_throw(tab, 20)
+  expect not tab.overflows_horizontally(css(".panel, .stepper h2, .actions"))
+}
+
+test "on a phone, the tree comes back into view after a press that was scrolled to" {
+  set_time_limit(120s)
+  phone = each(phones)
+  tab = open_on(phone, Bout {
+    ..samples.loss_to_wren(),
+    throws: samples.loss_to_wren().throws[..2],
+  })
+
+  expect not is_in_view(tab, phone, ".look-back")
+  for press in ["Look back", css(".diary li:last-child button"), "Done", "Look back"] {
+    tab.tap(press)
+    test_tabs.wait(1s)
+    expect is_in_view(tab, phone, ".fork, .stepper button")
+  }
+
+  tab.scroll_by(css(".telling"), 0.0, 100.0)
+  tab.tap("Try from here")
+  expect is_in_view(tab, phone, ".fork, .hand button, .way-back")
+}
+
+test "after a try, a phone shows the round as well as the way back, which then makes way for Next" {
+  phone = each(phones)
+  tab = open_on(phone, samples.skates_until_dusk(:windfall, 'D'))
+  look_back = tab.bounding_box("Look back")
+  expect look_back.y + look_back.height <= F64(phone.height)
+  expect are_apart(tab.bounding_boxes(css(".look-back, .turn h2, .ending")))
+  tab.tap("Look back")
+  helpers.choose_throw(tab, 20)
+  tab.tap("Try from here")
+  expect tab.is_visible("Round 10 of 10") and is_in_view(tab, phone, ".round, .way-back")
+  expect are_apart(tab.bounding_boxes(css(".stage, .turn h2, .round, .way-back, .hand button")))
+  tab.tap("Look back")
+  expect are_apart(tab.bounding_boxes(css(".way-back, .stepper > *")))
 }

@@ -1,14 +1,18 @@
-.stepper { display: grid; flex: none; grid-template-columns: 5.25rem 1fr 5.25rem; align-items: center }
-.stepper h2 { margin: 0; color: var(--deep); font-size: 1.05rem; text-align: center; white-space: nowrap }
-.stepper button { padding-inline: 4px }
+.stepper { display: grid; flex: none; grid-template-columns: 4.75rem minmax(0, 1fr) 4.75rem; align-items: center }
+.stepper h2 { margin: 0; color: var(--deep); font-size: 1rem; text-align: center; white-space: nowrap }
+.stepper button { padding-inline: 0; font-size: 0.9rem }
+.stepper button:active { scale: none; transform: none }
 
-.judgment { display: flex; flex: none; justify-content: center; margin: 0; font-size: 0.9rem }
-.mark { display: flex; align-items: center; gap: 5px; width: fit-content; padding-block: 2px; font-style: italic; line-height: 1.3 }
+/* This has room for the longest mark, so that one's arrival moves no button. */
+.summary { display: flex; flex: none; align-items: center; gap: 8px; min-height: 2.5rem }
+.summary button { flex: none; width: 4.75rem; padding-inline: 0; font-size: 0.9rem }
+.judgment { flex: 1; margin: 0; font-size: 0.9rem }
+.mark { display: flex; align-items: center; gap: 5px; width: fit-content; padding-block: 2px; font-style: italic; line-height: 1.2 }
 .slip span { display: flex }
 .slip { padding-inline: 6px; border-radius: 6px; color: #fff; background: var(--strain); font-style: normal; font-weight: 700 }
 
-.actions { display: flex; flex: none; gap: 6px }
-.actions button { padding-inline: 8px; font-size: 0.82rem; white-space: nowrap }
+.actions { display: grid; flex: none; grid-template-columns: 2fr 3fr; gap: 8px }
+.actions button { padding-inline: 4px; font-size: 0.9rem; white-space: nowrap }
 
 button:not(.primary) { background: var(--sand) }
 button:not(.primary, :disabled, [aria-disabled="true"]):hover { background: var(--edge) }
@@ -29,5 +33,6 @@ button[aria-pressed="true"], button[aria-pressed="true"]:hover:enabled { color: 
 }
 
 @media (max-width: 699px), (max-height: 620px) {
-  .telling { font-size: 0.82rem }
+  .judgment, .telling { font-size: 0.82rem }
+  button { height: 40px; min-height: 0 }
 }

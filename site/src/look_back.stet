@@ -9,12 +9,17 @@ pub view LookBack(place: Size, turn: Turn) {
   <div class="stepper child-{turn.game.thrower().name}">
     <Step by_throws={-1}>"Previous"</Step>
     <h2 role="status">"Throw {place + 1} of {play.turns.size}"</h2>
-    <Step id="next-throw" by_throws={1}>"Next"</Step>
+    // On a phone this takes the place of "Look back", and a quick tap on it is still meant.
+    <Step id="next-throw" by_throws={1} data-allow-double-press="">"Next"</Step>
   </div>
-  <p class="judgment" aria-live="polite"><MarkOf turn={turn}/></p>
-  <div class="actions">
+  <div class="summary">
+    <p class="judgment" aria-live="polite"><MarkOf turn={turn}/></p>
     <button class="primary" on.click={looking.finish()}>"Done"</button>
-    <button disabled={not looking.can_try} on.click={looking.try_from_here()}>"Try from here"</button>
+  </div>
+  <div class="actions">
+    <button disabled={not looking.can_try} on.click={looking.try_from_here()}>
+      "Try from here"
+    </button>
     if looking.better is not none {
       <button aria-pressed={looking.is_showing_better} on.click={looking.toggle_better()}>
         "Show better throw"

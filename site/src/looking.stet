@@ -24,11 +24,20 @@ pub fn start() {
   play.stop_searching()
   go_to(0)
   Window.focus("next-throw")
+  show_tree()
 }
 
-pub fn go_to(number: Size) {
+// On a phone, the button or the list that was pressed may be a scroll away from the tree.
+fn show_tree() { Window.scroll("html", 0, 0) }
+
+fn go_to(number: Size) {
   if @place != number { @is_showing_better = false }
   @place = number
+}
+
+pub fn choose_from_list(number: Size) {
+  go_to(number)
+  show_tree()
 }
 
 pub fn can_step(step: Int) -> Bool {
@@ -52,12 +61,16 @@ pub fn finish() {
   stop()
   play.stop_pointing()
   Window.focus("look-back")
+  show_tree()
 }
 
 pub live can_try = @turn is some(turn) and play.bout.is_person(turn.game.thrower())
 
 pub fn try_from_here() {
-  if @can_try and @place is some(number) { play.cut_back(number) }
+  if @can_try and @place is some(number) {
+    play.cut_back(number)
+    show_tree()
+  }
 }
 
 // A judgment is kept under the position and the throw that it's about, so it can't be shown with

@@ -79,9 +79,20 @@
   .outlook { min-height: 6.2rem; font-size: 0.82rem }
 }
 
-/* A phone's tools are off the screen, so the way back stands in for the round, which is the first. */
+/* A phone's tools are off the screen, so the way back goes beside the headline, with the round
+   tucked under that. When a game is over, "Look back" goes there. */
 @media (max-width: 699px) {
   .panel { position: relative }
-  .has-way-back .round { visibility: hidden }
-  .way-back { position: absolute; top: 6px; right: 14px; height: 32px; min-height: 0; padding-inline: 8px; font-size: 0.82rem }
+  .has-way-back .turn { position: relative; top: -8px }
+  .has-way-back .round { position: absolute; top: 100%; font-size: 0.7rem; line-height: 1 }
+
+  .has-way-back .way-back, .is-over .look-back {
+    position: absolute;
+    top: 6px;
+    right: 14px;
+    height: 32px;
+    min-height: 0;
+    padding-inline: 8px;
+    font-size: 0.82rem;
+  }
 }

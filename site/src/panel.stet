@@ -9,7 +9,12 @@ import ./rules/game { rounds }
 import ./words
 
 pub view Panel() {
-  <section class="panel" class.has-way-back={play.can_go_back} aria-label="The game">
+  <section
+    class="panel"
+    class.has-way-back={play.can_go_back and not looking.is_on}
+    class.is-over={play.game.outcome != :playing}
+    aria-label="The game"
+  >
     if looking.place is some(place) and looking.turn is some(turn) {
       <LookBack place={place} turn={turn}/>
     } else {
@@ -120,7 +125,11 @@ view Diary() {
       story = play.voice.story(turn.game, turn.throw)
       <li class="child-{turn.game.thrower().name}">
         if looking.is_on {
-          <button class="plain" aria-current={looking.place == i} on.click={looking.go_to(i)}>
+          <button
+            class="plain"
+            aria-current={looking.place == i}
+            on.click={looking.choose_from_list(i)}
+          >
             {story}
             <MarkOf turn={turn}/>
           </button>
