@@ -49,9 +49,14 @@ pub view Help(on.close) {
     <p class="muted">
       "You have to throw if you can, and you miss your turn if you can’t. If one spill completes both pairs, the thrower loses. It’s a draw if nobody can throw, or when the sun sets after {rounds} rounds."
     </p>
+    <p class="muted">
+      "“Look back” steps through a game, marks each throw, and lets you try again from one of your own. A mark sees no further than a hint, so a throw that’s safe for now may still lose in the end."
+    </p>
     <div class="wide-only">
       <p class="muted">"Tab goes from fork to fork, and Enter throws."</p>
       <shortcuts.Sheet commands={keys.commands}/>
+      <p class="muted">"While you look back:"</p>
+      <shortcuts.Sheet commands={keys.looking_commands}/>
     </div>
   </dialog.Dialog>
 }

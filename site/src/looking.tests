@@ -55,18 +55,23 @@ test "the arrow keys step, unless the list of rivals has the focus, where Escape
   tab = look_at(bumper_bout())
   for key in ["left", "right", "right", "right", "left"] { tab.press(key) }
   expect looked_at(tab) == "Throw 3 of 7"
+  tab.key_down("left")
+  tab.key_repeat("left")
+  tab.key_up("left")
+  expect looked_at(tab) == "Throw 2 of 7"
 
   // Right has no rival to go on to from a friend.
   tab.press_in("Rival", "right")
-  expect looked_at(tab) == "Throw 3 of 7"
+  expect looked_at(tab) == "Throw 2 of 7"
   tab.press("escape")
   tab.press_in("Look back", "right")
   expect headline(tab) == "Red wins!"
 }
 
-test "Escape in a dialog closes only that" {
+test "How to play says how far a mark sees, and Escape there closes only that" {
   tab = look_at(bumper_bout())
   tab.click("How to play")
+  expect tab.has_text(css("dialog"), "A mark sees no further than a hint")
   for key in ["right", "escape"] { tab.press(key) }
   expect tab.count(css("dialog")) == 0 and looked_at(tab) == "Throw 1 of 7"
 }
@@ -139,11 +144,10 @@ type Leaving = start_over | new_tree | new_rival
 
 test "a new game ends the looking, and offers the whole game back unless it's over" {
   is_over = each(true, false)
-  whole = Bout { ..bumper_bout(), throws: bumper_bout().throws[..if is_over { 7 } else { 1 }] }
-  tab = look_at(whole)
+  tab = look_at(if is_over { loss_to_wren() } else { bout_of(:windfall, [(:skate, 'G')]) })
   match each(Leaving.all) {
     :start_over => tab.click("Start over")
-    :new_tree => choose(tab, "Windfall")
+    :new_tree => choose(tab, "Blossom Time")
     :new_rival => tab.type("Rival", "vs Mo ★★")
   }
 
