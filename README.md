@@ -40,7 +40,7 @@ Every throw, a rival's too, gets the first of these marks that fits. **A mark se
 | Draws | It ends the game. |
 | Safe for now | Any other throw. |
 
-A missed win and "Walked into a loss" are slips. The list shows marks only while you look back, and gives each slip a warning sign. At a slip, "Show better throw" swaps the forecast and the story for those of the throw that a hint would give there, until it's pressed again or you go to another throw. Marks arrive one by one, earliest first, and until then a throw says "Thinking…".
+A missed win and "Walked into a loss" are slips. The list shows marks only while you look back, and gives each slip a warning sign. At a slip, "Show better throw" swaps the forecast and the story for those of the throw that a hint would give there, until it's pressed again or you go to another throw. Marks arrive one by one, earliest first, and until then a throw says "Thinking…". Stepping doesn't wait for them. With no worker, each one holds up the page while it's worked out, as a hint does, so none is begun while you're stepping.
 
 At a person's throw, "Try from here" ends the looking and cuts the game back to just before that throw, with the same tree and rival. Play goes on as usual, and can earn stars.
 
@@ -88,13 +88,18 @@ On a phone as small as 360 by 640, every fork, the mark, Previous and Next are i
 - Each looks at least as far as the table above says, counted as it says below the table. Within that, they find any sure win and take the soonest, and never walk into a sure loss that another throw would escape or put off.
 - When a hint promises a win, it's there against any defense. "Safe for now" means that its throw can't be forced to lose within the hint's sight, and "bleak" that every throw can.
 
+**The marks** (`judge`)
+- A throw gets the mark that the table above gives it, with the right N, looking four throws ahead for a win and three of the other child's for a loss.
+- It's a slip exactly when it lets go of a sure win in sight, or, with none to be had, walks into a loss that another throw would have kept out of sight.
+- Every slip, and no other throw, has a better throw. That's the one that a hint gives, it's allowed, and it's never itself a slip.
+
 **The orchard and saved games**
 - Neither child can force a win on a wild tree in the first two rounds. That's checked as each one is picked, and the proof is that the check is right (`wild_deal`).
 - A saved game is replayed by the rules from its deal, as far as its first throw that isn't allowed. Undo goes back to just before a person's latest throw (`Bout`).
-- Replacing a game that has a throw offers it back if it's unfinished, and offers nothing if it's over. Further new games and Undo leave the offer as it is, and going back gives exactly that game. A throw ends the offer, and so does going back, which therefore never costs a throw (`Seat`).
+- With no offer standing, replacing a game that has a throw offers it back if it's unfinished, and offers nothing if it's over. Cutting a game back keeps its tree, its rival and just its earlier throws, and offers the whole game, over or not. New games, further cuts and Undo leave an offer as it is, and going back gives exactly that game. A throw ends the offer, and so does going back, which never costs a throw: any throws on the tree are the first ones of the game on offer (`Seat`).
 - A trophy is earned exactly by beating a rival at a puzzle, and earning one loses no other. A puzzle has the stars of the best rival beaten there (`Trophies`).
 
-**Where the proofs stop.** An allowed throw always plays out without a panic, unless a tree is deep enough to overflow the stack, and choosing a throw always ends. The rest are about calls that return, so they don't rule out a panic in a deal or in choosing a throw, or show that a wild tree is ever found. They take the shoes' weights, a child's reach and the ten rounds from the code. None is about the page, or how long anything takes.
+**Where the proofs stop.** An allowed throw always plays out without a panic, unless a tree is deep enough to overflow the stack, and choosing a throw always ends. The rest are about calls that return, so they don't rule out a panic in a deal or in choosing or marking a throw, or show that a wild tree is ever found. They take the shoes' weights, a child's reach and the ten rounds from the code. None is about the page, or how long anything takes.
 
 ## What's checked as it runs
 
@@ -108,9 +113,10 @@ A deal panics if its tree is out of order, or if it wouldn't start a game. Tests
 - That wild trees differ. There are roughly 400,000, and nothing remembers the earlier ones, so a repeat is only unlikely.
 - That Pip and Mo look no further than the table says, and how a rival chooses when nothing is sure. Wren beats Mo and Mo beats Pip over a set of games.
 - All that the page draws and says, and that it passes the right game and the right foresight to the rules: the tags, the words of forecasts and hints, the animation, the pointer, touch and keys, that a throw is the one that was forecast, the Undo button and whose throws count as a person's.
+- Looking back: that it changes no game, offer or star, that each mark and better throw is shown with its own throw and in the right words, and that "Try from here" cuts at the throw that's shown. Marks are also compared with a plain judge's, on random tangles (rules/marks.tests).
 - Saving, and awarding stars. Games are reloaded at drawn moments, and three tabs take drawn steps against a plain model of each one's game and offer. That "Duplicate tab" copies them is the browser's doing, and hasn't been tried.
-- What's in view and readable at 1280 by 800, 360 by 640 and 390 by 664: the warning, the trees' names, and a forecast's notes and ghosts. That's measured in whatever font the test's browser has.
-- That rivals and hints work with no worker. The test takes it away through a port, so how a real browser reports that it has none has only been tried by hand.
+- What's in view and readable at 1280 by 800, 360 by 640 and 390 by 664: the warning, the trees' names, a forecast's notes and ghosts, and the controls for looking back. That's measured in whatever font the test's browser has.
+- That rivals, hints and marks work with no worker. The test takes it away through a port, so how a real browser reports that it has none has only been tried by hand.
 
 A game is tested with the sound on, but no test hears it.
 
@@ -118,13 +124,14 @@ A game is tested with the sound on, but no test hears it.
 
 | In site/src | What it has |
 |-|-|
-| rules/ | The game, the search, the rivals, the trees and what a tab keeps, with no vars or views |
+| rules/ | The game, the search, the rivals, the marks, the trees and what a tab keeps, with no vars or views |
 | picture/ | The SVG drawings, where everything goes, and the animation of a throw |
 | play.stet | The game in progress, and all that can be done to it |
+| looking.stet | Which throw is being looked back at, and the marks that have arrived |
 | thinking.stet | The port that runs a search in a worker |
 | words.stet | The sentences about a game |
 | the rest | The scene, the controls, the dialogs, the keys and the sounds |
 
 A saved game is only a deal and a list of throws. So a change to how deals are made changes the puzzles, which their tests will notice.
 
-The page uses Stet's look, icons, dialogs, tooltips and shortcuts. It leaves out extra/undo, since the list of throws is already the history, and has to outlast a reload. "Back to last game" is a plain button and not a toast, since it lasts until a throw and a toast could cover the shoes on a phone. The fields are always in daylight colors, so there's no dark mode.
+The page uses Stet's look, icons, dialogs, tooltips and shortcuts. It leaves out extra/undo, since the list of throws is already the history, and has to outlast a reload. "Back to last game" is a plain button and not a toast, since it lasts until a throw and a toast could cover the shoes on a phone. The throws to look back at stay a list of buttons, without widgets/list_keys, since the arrows step from anywhere on the page and so are shortcuts. The fields are always in daylight colors, so there's no dark mode.
