@@ -22,9 +22,21 @@ The orchard has nine trees that each hide a sure win in two to four throws, and 
 
 In looking ahead, a missed turn counts as a throw, and an ending is in sight only if the game is over by the last throw that's counted. Very rarely, a child is left with nothing but throws that hand over the game. That ending comes a turn after the winner's last throw, so it counts as one throw more: Pip doesn't see it coming, and a hint may promise a win in two throws that takes only one. "Soonest" and "longest" are counted in the same way, so two endings that are a single turn apart may count as equal. That's meant: the rivals and hints needn't count single turns.
 
+## Links
+
+"Copy link" works at any moment, and changes no game, offer or star. It puts the tree's link on the clipboard, and says "Link copied" for a few seconds. If the browser refuses, the link is shown to copy by hand, until it's closed or the tree changes.
+
+**A link carries only the tree: no throws, rival or stars.** It's the page's address, followed by `?tree=` and a puzzle's number, as in `?tree=6`, or a wild tree's kind and number, as in `?tree=apple-359803`. It opens the same tree for everyone, with the same shoes and limits.
+
+- Opening a link is choosing its tree in the orchard. The rival is the one that you'd have had without it, a game that it replaces is offered back as usual, and a game that's already on that tree carries on. A puzzle earns stars as usual.
+- A link is followed once, and then leaves the address bar, so a reload keeps the game that you've gone on to.
+- If a link names none of the game's trees, the page opens as it would have without it, and says "That link doesn't lead to a tree." That outlasts a reload and a rival's throw, and goes when a person throws or chooses a tree.
+- A tree has to be spelled as "Copy link" spells it, so `06` and `Apple-359803` name none. Nor does a kind and number on which either child could force a win in the first two rounds, since no wild tree is like that.
+- Anything else in the address is ignored, and isn't copied.
+
 ## Looking back
 
-"Look back" works once a game has a throw, while no cascade is showing and the game is over or awaits a person. It opens at the first throw, and shows the tree and the shoes as they were just before it, with its forecast, its story and its mark. Previous and Next step through both children's throws, and stop at the ends. So do the left and right arrow keys, unless the list of rivals has the focus. Choosing a throw in the list goes to it, and Done or Escape returns to the game.
+"Look back" works once a game has a throw, while no cascade is showing and the game is over or awaits a person. It opens at the first throw, and shows the tree and the shoes as they were just before it, with its forecast, its story and its mark. Previous and Next step through both children's throws, and stop at the ends. So do the left and right arrow keys, unless the list of rivals has the focus. Choosing a throw in the list goes to it, and Done or Escape returns to the game. On a desktop the list scrolls to keep the throw that's shown in view, and moves nothing else. If you scroll away from that throw, the list stays there until you go to another.
 
 Meanwhile no throw can be made, and Hint, Undo, S, H and U do nothing. A hint that was still being searched for is dropped. Looking back changes no game, offer or star. A reload, a new tree, a new rival, Start over or "Back to last game" ends it, and treats the whole game as it always does.
 
