@@ -28,18 +28,30 @@ fn dealt(species: Species, pair_count: deal.PairCount, seed: u32) -> Deal {
 
 pub fn Puzzle.next(self) -> Puzzle? { Puzzle.all.get(Int(self) + 1) }
 
+// A wild tree has both pairs, and nobody is sure to win on it in two rounds, which are four turns.
+pub spec fn is_wild(deal: Deal) -> Bool {
+  deal.pair_count == 2 and every child: Child { not is_sure_to_win(deal.game(), child, 4) }
+}
+
 // Most deals can be won almost at once. This finds the next one that can't, by either child.
 pub fn wild_deal(number: u32) -> Deal {
-  // Two rounds are four turns.
-  claim every child: Child { not is_sure_to_win(result.game(), child, 4) }
+  claim is_wild(result)
 
   species = Species.all[number % Species.all.size]
   var seed = number
   loop {
-    candidate = dealt(species, 2, seed)
-    if lasts_two_rounds(candidate.game()) { return candidate }
+    if wild_deal_at(species, seed) is some(deal) { return deal }
     seed = seed +% 1
   }
+}
+
+// The wild tree that has exactly this seed, if there is one.
+pub fn wild_deal_at(species: Species, seed: u32) -> Deal? {
+  spec wanted = Deal { species, pair_count: 2, seed }
+  claim result == if is_wild(wanted) { some(wanted) } else { none }
+
+  candidate = dealt(species, 2, seed)
+  if lasts_two_rounds(candidate.game()) { candidate } else { none }
 }
 
 fn lasts_two_rounds(game: Game) -> Bool {
