@@ -29,6 +29,7 @@ main {
 }
 
 .stage {
+  position: relative;
   grid-area: stage;
   overflow: clip;
   background: linear-gradient(

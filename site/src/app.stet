@@ -1,6 +1,7 @@
 import widgets/tooltips
 import ./keys
 import ./masthead { Masthead }
+import ./notices { Notices }
 import ./panel { Panel }
 import ./play
 import ./scene { Scene }
@@ -15,7 +16,7 @@ view Page() {
     on.keydown={keys.press(event)}
   >
     <Masthead/>
-    <div class="stage"><Scene/></div>
+    <div class="stage"><Scene/><Notices/></div>
     <Panel/>
     <tooltips.Tooltips/>
   </main>

@@ -41,8 +41,7 @@ view Plot(puzzle: Puzzle, on.choose) {
     class="plain plot"
     aria-current={@is_current}
     on.click={
-      // Choosing the tree that's already being played shouldn't lose the game.
-      if not @is_current { play.visit(:puzzle(puzzle)) }
+      play.visit(:puzzle(puzzle))
       on.choose()
     }
   >

@@ -16,9 +16,7 @@ import ./rules/bout { Bout }
 
 // Every frame costs a test some time, so this asks for few. Sound would need Chromium.
 pub fn open_game(against: Str = "vs a friend") -> BrowserTab {
-  tab = open_tab("/")
-  tab.set_frame_rate(10)
-  if tab.is_visible("Turn sound off") { tab.click("Turn sound off") }
+  tab = open_link("/")
   tab.type("Rival", against)
   tab
 }
@@ -36,6 +34,14 @@ pub fn open_saved(bout: Str) -> BrowserTab {
 pub fn open_bout(bout: Bout) -> BrowserTab {
   open_game().close()
   open_saved(json.encode(bout))
+}
+
+// A new tab at this address. A browser that's named for the first time has never played.
+pub fn open_link(address: Str, browser: Str = "tab") -> BrowserTab {
+  tab = open_tab(address, browser: browser)
+  tab.set_frame_rate(10)
+  if tab.is_visible("Turn sound off") { tab.click("Turn sound off") }
+  tab
 }
 
 pub fn look_at(bout: Bout) -> BrowserTab {

@@ -1,5 +1,6 @@
 // The game that's being played, and all that can be done to it.
 import storage
+import ./address
 import ./looking
 import ./picture/film
 import ./picture/pose { Pose }
@@ -21,7 +22,10 @@ live saved_seat = storage.slot("seat", Seat(Bout {}), area: :session)
 var seat = @saved_seat.found else Seat(@latest_bout.value)
 
 // The game that a tab opens with is its own from then on, even if it's never touched.
-task keep_first_seat { save(@seat) }
+task take_first_seat {
+  save(@seat)
+  if address.site is some(site) { visit(site) }
+}
 
 pub live bout = @seat.bout
 live replay = @bout.replay()
@@ -102,7 +106,10 @@ pub fn point_away_from(fork: Size) {
 
 // This is a person's only way to throw, so a throw is always the one that was forecast.
 pub fn throw_as_aimed() {
-  if @can_act and @aim is some(throw) { let_fly(throw) }
+  if @can_act and @aim is some(throw) {
+    let_fly(throw)
+    address.forget_link()
+  }
 }
 
 // The throw and its stars are saved at once, since the cascade may never be shown to its end.
@@ -220,7 +227,12 @@ pub fn take_back() {
 
 pub fn start_over() { begin(@seat.starting(@bout.site, @bout.rival)) }
 pub fn play_against(rival: Rival?) { begin(@seat.starting(@bout.site, rival)) }
-pub fn visit(site: Site) { begin(@seat.starting(site, @bout.rival)) }
+
+pub fn visit(site: Site) {
+  // Choosing the tree that's already being played shouldn't lose the game.
+  if site != @bout.site { begin(@seat.starting(site, @bout.rival)) }
+  address.forget_link()
+}
 
 pub fn visit_wild_tree() {
   visit(:wild(orchard.wild_deal(u32(Random.below(1_000_000)))))
