@@ -69,6 +69,7 @@ main {
 /* A phone on its side has no height to spare. */
 @media (min-width: 700px) and (max-height: 480px) {
   .masthead { margin-top: 8px; padding: 4px 14px 8px }
+  .masthead h1 { font-size: 1rem }
   .panel { max-height: calc(100% - 8px); padding: 8px 14px }
 }
 

@@ -1,10 +1,16 @@
-// The tree that the page's address asks for.
+// The tree that the page's address asks for, and the address of any tree.
+import browser
 import router
+import ./rules/bout { Site }
 import ./rules/link
 
 live name = router.query("tree")
 pub live site = if @name is some(name) { link.site_named(name) } else { none }
 pub live leads_nowhere = @name is not none and @site is none
+
+pub fn link_to(tree: Site) -> Text {
+  "{window.location.origin}{window.location.pathname}?tree={link.name_of(tree)}"
+}
 
 // Takes a link out of the address, so that a reload doesn't follow it again.
 pub fn forget_link() {

@@ -1,4 +1,5 @@
 import widgets/tooltips
+import ./copying { BrowserCopier, Copier }
 import ./keys
 import ./masthead { Masthead }
 import ./notices { Notices }
@@ -7,7 +8,7 @@ import ./play
 import ./scene { Scene }
 import ./thinking { Thinker, Worker }
 
-with Thinker = Worker {}
+with Thinker = Worker {}, Copier = BrowserCopier {}
 
 view Page() {
   <main

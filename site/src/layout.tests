@@ -2,6 +2,7 @@
 import json
 import random
 import test_tabs { BoundingBox, BrowserTab, css, open_blank_tab }
+import ./copying { Copier, NoClipboard }
 import ./helpers { choose, fork, headline, wait_for_calm, way_back }
 import ./rules/bout { Bout, Site }
 import ./rules/deal { Deal }
@@ -296,4 +297,36 @@ test "after a try, a phone shows the round as well as the way back, which then m
   expect are_apart(tab.bounding_boxes(css(".stage, .turn h2, .round, .way-back, .hand button")))
   tab.tap("Look back")
   expect are_apart(tab.bounding_boxes(css(".way-back, .stepper > *")))
+}
+
+// The oak is the tallest tree, and has the longest name.
+const oak = Bout { site: :puzzle(:grandfather), rival: :wren }
+
+test "Copy link is in view, and its words move nothing and hide nothing" {
+  screen = each(phones + [desktop])
+  tab = open_on(screen, oak)
+  tab.visit(each("/", "/?tree=0"))
+  parts = css(".masthead h1, .masthead button, select, .goal, .target, .hand button")
+  before = tab.bounding_boxes(parts)
+  expect is_in_view(tab, screen, ".copy-link") and not tab.overflows_horizontally(css(".masthead"))
+  expect are_apart(tab.bounding_boxes(css(".masthead h1, .masthead button, select, .goal")))
+  if screen.is_touched { tab.tap("Copy link") } else { tab.click("Copy link") }
+  if screen.is_touched { tap_to_aim(tab, "skate", 'K') } else { tab.hover(fork('K')) }
+  expect tab.is_visible("Link copied") and helpers.story(tab).size == 1
+  expect is_in_view(tab, screen, ".notices p, .fork, .hand button")
+  expect tab.bounding_boxes(css(".target")).all(box => before.has(box))
+  notices = tab.bounding_boxes(css(".notices p"))
+  expect not do_touch(notices, before + tab.bounding_boxes(css(".fork, .change")))
+}
+
+test "a link to copy by hand is shown whole, with the forks and the shoes"
+    with Copier = NoClipboard {} {
+  screen = each(phones + [desktop])
+  tab = open_on(screen)
+  tab.visit("/?tree=oak-4294967288")
+  tab.click("Copy link")
+  expect tab.texts(css(".by-hand span")) == ["https://page.test/?tree=oak-4294967288"]
+  expect is_in_view(tab, screen, ".by-hand span, .fork, .hand button")
+  expect not tab.overflows_horizontally(css("html, .by-hand, .by-hand span"))
+  expect not do_touch(tab.bounding_boxes(css(".by-hand")), tab.bounding_boxes(css(".fork")))
 }

@@ -1,6 +1,7 @@
 // The title, and the choice of game.
 import icons { Icon }
 import ./chooser { Chooser }
+import ./copying
 import ./help { Help }
 import ./play
 import ./rules/rivals { Rival }
@@ -49,8 +50,26 @@ pub view Masthead() {
         <option value="friend">"vs a friend"</option>
       </select>
     </div>
+    <button id="copy-link" class="copy-link" on.click={copying.copy_link()}>"Copy link"</button>
+    if copying.status is :refused(link) { <CopyByHand link={link}/> }
     <p class="goal">{words.goal(play.bout)}</p>
   </header>
   if @is_learning { <Help on.close={@is_learning = false}/> }
   if @is_choosing { <Chooser on.close={@is_choosing = false}/> }
+}
+
+view CopyByHand(link: Str) {
+  <div class="by-hand">
+    <p role="alert">"Your browser wouldn’t copy this:" <span>{link}</span></p>
+    <button
+      class="ghost icon"
+      aria-label="Hide the link"
+      on.click={
+        copying.dismiss()
+        Window.focus("copy-link")
+      }
+    >
+      <Icon name={icons.x}/>
+    </button>
+  </div>
 }
