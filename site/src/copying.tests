@@ -114,3 +114,12 @@ test "a link that the browser won't copy is shown, until it's hidden or the tree
   if each(true, false) { tab.click("Hide the link") } else { choose(tab, "Windfall") }
   expect tab.count(css(".by-hand")) == 0
 }
+
+test "How to play says what a link carries" with test_tabs {
+  tab = open_game()
+  tab.click("How to play")
+  expect tab.has_text(
+    css("dialog"),
+    "the same shoes and limits, and carries no throws, rival or stars",
+  )
+}

@@ -52,6 +52,9 @@ pub view Help(on.close) {
     <p class="muted">
       "“Look back” steps through a game, marks each throw, and lets you try again from one of your own. A mark sees no further than a hint, so a throw that’s safe for now may still lose in the end."
     </p>
+    <p class="muted">
+      "“Copy link” gives you a link to the tree that you’re on, to send or to keep. It opens the same tree for everyone, with the same shoes and limits, and carries no throws, rival or stars."
+    </p>
     <div class="wide-only">
       <p class="muted">"Tab goes from fork to fork, and Enter throws."</p>
       <shortcuts.Sheet commands={keys.commands}/>
