@@ -77,6 +77,8 @@ pub fn try_from_here() {
 // any other, however late it arrives.
 var judgments = Map<Turn, Judgment>()
 
+pub live marks_arrived = @judgments.size
+
 pub fn judgment_of(judged: Turn) -> Judgment? { @judgments.get(judged) }
 
 task judge_throws {

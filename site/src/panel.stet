@@ -6,6 +6,7 @@ import ./looking
 import ./picture/footwear { ShoeArt }
 import ./play
 import ./rules/game { rounds }
+import ./scrolling
 import ./words
 
 pub view Panel() {
@@ -119,7 +120,7 @@ view Outlook() {
 
 // The throws so far, with the latest at the top.
 view Diary() {
-  <ol class="diary" reversed aria-label="The throws so far" tabindex="0">
+  <ol id="diary" class="diary" reversed aria-label="The throws so far" tabindex="0">
     for i in reverse 0..play.turns.size {
       turn = play.turns[i]
       story = play.voice.story(turn.game, turn.throw)
