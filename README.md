@@ -34,9 +34,11 @@ In looking ahead, a missed turn counts as a throw, and an ending is in sight onl
 - A tree has to be spelled as "Copy link" spells it, so `06` and `Apple-359803` name none. Nor does a kind and number on which either child could force a win in the first two rounds, since no wild tree is like that.
 - Anything else in the address is ignored, and isn't copied.
 
+On a phone, "Copy link" is beside the page's title, and the words about a link are in the sky, so they move nothing and hide no fork. The tree shrinks to make room for a link that has to be copied by hand.
+
 ## Looking back
 
-"Look back" works once a game has a throw, while no cascade is showing and the game is over or awaits a person. It opens at the first throw, and shows the tree and the shoes as they were just before it, with its forecast, its story and its mark. Previous and Next step through both children's throws, and stop at the ends. So do the left and right arrow keys, unless the list of rivals has the focus. Choosing a throw in the list goes to it, and Done or Escape returns to the game. On a desktop the list scrolls to keep the throw that's shown in view, and moves nothing else. If you scroll away from that throw, the list stays there until you go to another.
+"Look back" works once a game has a throw, while no cascade is showing and the game is over or awaits a person. It opens at the first throw, and shows the tree and the shoes as they were just before it, with its forecast, its story and its mark. Previous and Next step through both children's throws, and stop at the ends. So do the left and right arrow keys, unless the list of rivals has the focus. Choosing a throw in the list goes to it, and Done or Escape returns to the game. On a desktop the list scrolls to keep the throw that's shown in view, and moves nothing else. A mark's arrival doesn't pull the list back if you've scrolled away from that throw. In a window too short for the list, you still scroll down to it yourself.
 
 Meanwhile no throw can be made, and Hint, Undo, S, H and U do nothing. A hint that was still being searched for is dropped. Looking back changes no game, offer or star. A reload, a new tree, a new rival, Start over or "Back to last game" ends it, and treats the whole game as it always does.
 
@@ -106,12 +108,16 @@ On a phone as small as 360 by 640, every fork, the mark, Previous and Next are i
 - Every slip, and no other throw, has a better throw. That's the one that a hint gives, it's allowed, and it's never itself a slip.
 
 **The orchard and saved games**
-- Neither child can force a win on a wild tree in the first two rounds. That's checked as each one is picked, and the proof is that the check is right (`wild_deal`).
+- Neither child can force a win on a wild tree in the first two rounds. That's checked as each one is picked or opened by a link, and the proof is that the check is right (`wild_deal`, `wild_deal_at`).
 - A saved game is replayed by the rules from its deal, as far as its first throw that isn't allowed. Undo goes back to just before a person's latest throw (`Bout`).
 - With no offer standing, replacing a game that has a throw offers it back if it's unfinished, and offers nothing if it's over. Cutting a game back keeps its tree, its rival and just its earlier throws, and offers the whole game, over or not. New games, further cuts and Undo leave an offer as it is, and going back gives exactly that game. A throw ends the offer, and so does going back, which never costs a throw: any throws on the tree are the first ones of the game on offer (`Seat`).
 - A trophy is earned exactly by beating a rival at a puzzle, and earning one loses no other. A puzzle has the stars of the best rival beaten there (`Trophies`).
 
-**Where the proofs stop.** An allowed throw always plays out without a panic, unless a tree is deep enough to overflow the stack, and choosing a throw always ends. The rest are about calls that return, so they don't rule out a panic in a deal or in choosing or marking a throw, or show that a wild tree is ever found. They take the shoes' weights, a child's reach and the ten rounds from the code. None is about the page, or how long anything takes.
+**Links**
+- The name that a link gives a puzzle, or any wild tree that the orchard can pick, leads back to exactly that tree (`leads_back`). No other text leads to a tree (`site_named`). Putting the name in an address and reading it out again is only tested.
+- Copying a link never touches the browser's storage, where games, offers and stars are kept (`copy_link`).
+
+**Where the proofs stop.** An allowed throw always plays out without a panic, unless a tree is deep enough to overflow the stack, and choosing a throw always ends. The rest are about calls that return, so they don't rule out a panic in a deal or in choosing or marking a throw, or show that a wild tree is ever found. They take the shoes' weights, a child's reach and the ten rounds from the code. Only the one about copying is about the page, and none is about how long anything takes.
 
 ## What's checked as it runs
 
@@ -126,8 +132,9 @@ A deal panics if its tree is out of order, or if it wouldn't start a game. Tests
 - That Pip and Mo look no further than the table says, and how a rival chooses when nothing is sure. Wren beats Mo and Mo beats Pip over a set of games.
 - All that the page draws and says, and that it passes the right game and the right foresight to the rules: the tags, the words of forecasts and hints, the animation, the pointer, touch and keys, that a throw is the one that was forecast, the Undo button and whose throws count as a person's.
 - Looking back: that it changes no game, offer or star, that each mark and better throw is shown with its own throw and in the right words, and that "Try from here" cuts at the throw that's shown. Marks are also compared with a plain judge's, on random tangles (rules/marks.tests).
+- Links: how a name is spelled, that the link is the page's address with the tree that's showing, what opening one does to the rival, the game and the offer, when the words come and go, and that copying leaves you where you were. The test's browser refuses to copy through a port, so a real refusal, and selecting the link, have only been tried by hand.
 - Saving, and awarding stars. Games are reloaded at drawn moments, and three tabs take drawn steps against a plain model of each one's game and offer. That "Duplicate tab" copies them is the browser's doing, and hasn't been tried.
-- What's in view and readable at 1280 by 800, 360 by 640 and 390 by 664: the warning, the trees' names, a forecast's notes and ghosts, and the controls for looking back. That's measured in whatever font the test's browser has.
+- What's in view and readable at 1280 by 800, 360 by 640 and 390 by 664: the warning, the trees' names, a forecast's notes and ghosts, the controls for looking back, "Copy link" and its words, and on the desktop the listed throw that's shown. That's measured in whatever font the test's browser has.
 - That rivals, hints and marks work with no worker. The test takes it away through a port, so how a real browser reports that it has none has only been tried by hand.
 
 A game is tested with the sound on, but no test hears it.
@@ -136,14 +143,16 @@ A game is tested with the sound on, but no test hears it.
 
 | In site/src | What it has |
 |-|-|
-| rules/ | The game, the search, the rivals, the marks, the trees and what a tab keeps, with no vars or views |
+| rules/ | The game, the search, the rivals, the marks, the trees, their names in links and what a tab keeps, with no vars or views |
 | picture/ | The SVG drawings, where everything goes, and the animation of a throw |
 | play.stet | The game in progress, and all that can be done to it |
 | looking.stet | Which throw is being looked back at, and the marks that have arrived |
+| scrolling.stet | Keeping that throw in view in the list |
+| address.stet, copying.stet | The link in the page's address, and the port that copies one |
 | thinking.stet | The port that runs a search in a worker |
 | words.stet | The sentences about a game |
 | the rest | The scene, the controls, the dialogs, the keys and the sounds |
 
-A saved game is only a deal and a list of throws. So a change to how deals are made changes the puzzles, which their tests will notice.
+A saved game is only a deal and a list of throws, and a link only names a deal. So a change to how deals are made changes the puzzles and where old links lead, and a change to the rules can stop an old link's deal from being a wild tree. Tests pin the puzzles and a few links.
 
-The page uses Stet's look, icons, dialogs, tooltips and shortcuts. It leaves out extra/undo, since the list of throws is already the history, and has to outlast a reload. "Back to last game" is a plain button and not a toast, since it lasts until a throw and a toast could cover the shoes on a phone. The throws to look back at stay a list of buttons, without widgets/list_keys, since the arrows step from anywhere on the page and so are shortcuts. The fields are always in daylight colors, so there's no dark mode.
+The page uses Stet's look, icons, dialogs, tooltips and shortcuts. It leaves out extra/undo, since the list of throws is already the history, and has to outlast a reload. "Back to last game" is a plain button and not a toast, since it lasts until a throw and a toast could cover the shoes on a phone. The words about a link aren't toasts either, since on a phone one would cover something, and the page couldn't take it back at a throw or a new tree. A link to copy by hand isn't in a dialog or a floating panel, which would cover the game. The throws to look back at stay a list of buttons, without widgets/list_keys, since the arrows step from anywhere on the page and so are shortcuts. The fields are always in daylight colors, so there's no dark mode.
