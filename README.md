@@ -114,7 +114,7 @@ On a phone as small as 360 by 640, every fork, the mark, Previous and Next are i
 - A trophy is earned exactly by beating a rival at a puzzle, and earning one loses no other. A puzzle has the stars of the best rival beaten there (`Trophies`).
 
 **Links**
-- The name that a link gives a puzzle, or any wild tree that the orchard can pick, leads back to exactly that tree (`leads_back`). No other text leads to a tree (`site_named`). Putting the name in an address and reading it out again is only tested.
+- The name that a link gives a puzzle, or any wild tree that the orchard can pick, leads back to exactly that tree (`leads_back`). A name that leads anywhere is spelled just as that tree's link spells it, and is a puzzle's or that of a deal with both pairs that lasts two rounds (`site_named`). That includes deals that the orchard never happens to pick. Putting the name in an address and reading it out again is only tested.
 - Copying a link never touches the browser's storage, where games, offers and stars are kept (`copy_link`).
 
 **Where the proofs stop.** An allowed throw always plays out without a panic, unless a tree is deep enough to overflow the stack, and choosing a throw always ends. The rest are about calls that return, so they don't rule out a panic in a deal or in choosing or marking a throw, or show that a wild tree is ever found. They take the shoes' weights, a child's reach and the ten rounds from the code. Only the one about copying is about the page, and none is about how long anything takes.
