@@ -97,27 +97,33 @@ On a phone as small as 360 by 640, every fork, the mark, Previous and Next are i
 - A forecast has just the branches that will dip, in order and with their loads, and just the shoes that will reach the ground (`Forecast.of`).
 
 **The rivals and hints** (`advise`, `each_looks_far_enough`)
-- The search says that a win is sure exactly when it is (`Search.wins_by`).
-- While a game is on they choose a throw, and it's allowed. It never hands the game to the other child unless every throw would, and it never passes up a throw that wins.
-- Each looks at least as far as the table above says, counted as it says below the table. Within that, they find any sure win and take the soonest, and never walk into a sure loss that another throw would escape or put off.
+- As far ahead as it looks, the search says that a win is sure exactly when it is (`Search.wins_by`).
+- While a game is on, each rival and a hint choose a throw that's allowed. It never hands the game to the other child unless every throw would, and it never passes up a throw that wins.
+- Each looks at least as far as the table under Playing says, and counts throws as it says there. Within that, each finds any sure win and takes the soonest, and never walks into a sure loss that another throw would escape or put off.
 - When a hint promises a win, it's there against any defense. "Safe for now" means that its throw can't be forced to lose within the hint's sight, and "bleak" that every throw can.
 
 **The marks** (`judge`)
-- A throw gets the mark that the table above gives it, with the right N, looking four throws ahead for a win and three of the other child's for a loss.
+- A throw gets the mark that the table under Looking back gives it, with the right N, looking four throws ahead for a win and three of the other child's for a loss.
 - It's a slip exactly when it lets go of a sure win in sight, or, with none to be had, walks into a loss that another throw would have kept out of sight.
 - Every slip, and no other throw, has a better throw. That's the one that a hint gives, it's allowed, and it's never itself a slip.
 
 **The orchard and saved games**
 - Neither child can force a win on a wild tree in the first two rounds. That's checked as each one is picked or opened by a link, and the proof is that the check is right (`wild_deal`, `wild_deal_at`).
 - A saved game is replayed by the rules from its deal, as far as its first throw that isn't allowed. Undo goes back to just before a person's latest throw (`Bout`).
-- With no offer standing, replacing a game that has a throw offers it back if it's unfinished, and offers nothing if it's over. Cutting a game back keeps its tree, its rival and just its earlier throws, and offers the whole game, over or not. New games, further cuts and Undo leave an offer as it is, and going back gives exactly that game. A throw ends the offer, and so does going back, which never costs a throw: any throws on the tree are the first ones of the game on offer (`Seat`).
-- A trophy is earned exactly by beating a rival at a puzzle, and earning one loses no other. A puzzle has the stars of the best rival beaten there (`Trophies`).
+- A new game offers the old one back if it had a throw and was unfinished, but not if it was over. "Try from here" keeps the tree, the rival and just the earlier throws, and offers the whole game, over or not. Neither replaces an offer that's already standing, and nor does Undo (`Seat`).
+- "Back to last game" gives exactly the game on offer, and never costs a throw. Using the offer ends it, and so does a throw (`Seat`).
+- Beating a rival at a puzzle earns stars, nothing else does, and no win takes any away. A puzzle has the stars of the best rival beaten there (`Trophies`).
 
 **Links**
-- The name that a link gives a puzzle, or any wild tree that the orchard can pick, leads back to exactly that tree (`leads_back`). A name that leads anywhere is spelled just as that tree's link spells it, and is a puzzle's or that of a deal with both pairs that lasts two rounds (`site_named`). That includes deals that the orchard never happens to pick. Putting the name in an address and reading it out again is only tested.
-- Copying a link never touches the browser's storage, where games, offers and stars are kept (`copy_link`).
+- Every puzzle and wild tree has a name, such as `6` or `apple-359803`, that leads back to exactly that tree (`leads_back`). Putting the name in an address and reading it out again is only tested.
+- No other spelling leads anywhere. A made-up name can only lead to a puzzle or a wild tree, though it may be one that the orchard never picks (`site_named`).
+- The code that copies a link never touches the saved games, offers or stars (`copy_link`). That the rest of the page leaves them alone meanwhile is only tested.
 
-**Where the proofs stop.** An allowed throw always plays out without a panic, unless a tree is deep enough to overflow the stack, and choosing a throw always ends. The rest are about calls that return, so they don't rule out a panic in a deal or in choosing or marking a throw, or show that a wild tree is ever found. They take the shoes' weights, a child's reach and the ten rounds from the code. Only the one about copying is about the page, and none is about how long anything takes.
+**Where the proofs stop**
+- Apart from the one about copying, they're about the rules and not the page. That the page shows the right game, and that games, offers and stars are saved and come back, is only tested. The browser's Back button isn't even tested, and after a link it can bring up an old game and lose throws ([REVIEWS.md](REVIEWS.md)).
+- An allowed throw is proved to play out without a panic, unless a tree is deep enough to overflow the stack. Dealing a tree, choosing a throw and marking one are only proved right if they give an answer, so a panic there isn't ruled out.
+- Choosing a throw always ends, but it isn't proved that a wild tree is ever found, or how long anything takes.
+- The proofs take the shoes' weights, a child's reach and the ten rounds from the code.
 
 ## What's checked as it runs
 
