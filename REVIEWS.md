@@ -37,3 +37,43 @@ Both happen under `stet run` and from a plain file server, with Chromium's usual
 - **Looking back.** Case 8 holds at 1280 by 800, 1024 by 768, 1536 by 730 and 1920 by 950.
 
 README.md's rare ending, where a hint promises a win in two that takes one, didn't come up in about 79,000 random games, so it wasn't seen on the page. Other browsers and "Duplicate tab" weren't tried.
+
+## 2027-01-09, at 337e139
+
+A second review of the same code, which looked where the first didn't. It found one new bug, and a second way into the one above. Everything was tried on the released site in Chromium, from a plain file server.
+
+### Bug: the Back button loses throws with no link, too
+
+This is the bug above, which is still there. README.md says that it happens after a link, but any second visit in the same tab will do.
+
+**Input.** On Windfall between friends, Red throws the flip-flop at A. In the same tab, go to another page, and then open the game's plain address again, as from a bookmark. Blue throws the flip-flop at B, and Red and Blue each throw the clog at A. Go back two pages, throw the skate at D, and reload.
+
+**The right answer.** Going back shows the tab's four throws, and the game ends up with five, for the reasons above.
+
+**What it did.** Going back shows one throw. The game ends up with two, and no offer.
+
+### Bug: on a touch screen, a stylus throws at its first tap
+
+**Input.** On a touch screen at 390 by 664 or 820 by 1106, on Windfall between friends, Red has thrown the skate at G. Blue picks the skate, and taps F once with a stylus that can't hover.
+
+**The right answer.** The tap only aims, and shows "Careful! This throw gives Red the win.", as a finger's does. README.md says "On a touch screen the first tap aims and the second throws", and such a stylus has no other way to see a forecast before it throws.
+
+**What it did.** That one tap throws, and it's "Red wins!". The warning shows only while the tip is down, which was six frames. The stylus was Chromium's own emulation, a press and a release whose `pointerType` is `pen` with no move before them. A real one wasn't to be had.
+
+### For the owner to decide
+
+- **Should half a laptop's screen show the warning?** In a window of 720 by 790, 768 by 730, 853 by 790 or 960 by 860, the forks and shoes are in view, but "Careful!" and the story are wholly below the window. So in the position above, pointing at F and clicking loses the game unwarned. It's the same on a touch screen at 717 by 750, and at 360 by 640 if the browser's text size is 20 and not 16. At a tablet's 768 by 954 the sentence is cut off. README.md promises none of those sizes.
+- **Should a wild tree be lost before the first throw?** On 60 of 200 from "A wild tree", the first hint was already bleak, so Wren wins whatever you throw. At `?tree=oak-383506`, following the hints loses to Wren in three rounds, and the first throw is marked "No way out". README.md promises only that nobody can force a win in two rounds, and the orchard says "with no promises".
+- **Should a rival wait on a connection that has stalled?** If the page has loaded but the request for the worker's script gets no answer, "Pip is sizing up the tree…" is still there after a minute, with no word of why. Pip throws once the request fails. If it fails at once, as when the server is gone, rivals and hints work.
+- **Should a star outlast a crash?** Beat Pip on Windfall, and kill the browser 8 s later. It reopens with one throw of the three, and no star. After 70 s all is kept. README.md speaks only of reloads, and `stet doc PAGES.saving` warns of this.
+
+### What else was tried, and held
+
+- **The words of a forecast.** 67 whole games, on all nine puzzles and 33 wild trees, were compared with a model written for this review. About 10,700 forecasts had the right story, warning and notes over the tags. The purple rings, rounds and listed throws agreed too, and so did the verdicts, of which all five kinds came up.
+- **Keys and the focus.** Escape and Done on a finished game, "Try from here" and then a win by the keys, U after a win, U with Ctrl, Alt or Meta, and a hint followed by How to play.
+- **Fingers.** A third tap, a long press, a drag from the aimed fork, a tap on the rival's turn, and turning the phone. None made a throw that wasn't meant.
+- **A copied tab.** One opened by `window.open`, which copies a tab's storage as "Duplicate tab" does, had the game and the offer. Using the offer there left the original's alone.
+- **Time.** On 384 wild oaks and maples, the first hint took under a second, and finding a wild tree held up the page for 0.2 s at most.
+- **Looks.** Dark mode and forced colors are readable.
+
+Other browsers, real devices and a screen reader weren't tried.
