@@ -11,7 +11,8 @@ async function seen(tab) {
   return {
     title: (await tab.texts(".choices span"))[0],
     rival: await tab.run(() => document.querySelector("select").value),
-    throws: await tab.texts(".diary li"),
+    throws: await tab.run(() =>
+      [...document.querySelectorAll(".diary li")].map(it => it.innerText.split("\n")[0])),
     offer: await tab.texts(".way-back"),
   }
 }
@@ -62,3 +63,63 @@ test("a rival who was about to throw doesn't replace the game after Back", () =>
   await tab.click(".way-back")
   assert.deepEqual(await seen(tab), windfall)
 }))
+
+// The same numbers on every run.
+function draws(seed) {
+  return limit => {
+    seed = seed * 48_271 % 2_147_483_647
+    return seed % limit
+  }
+}
+
+// All that's saved for this tab and for every other, the stars included.
+const stored = tab => tab.run(() => [{ ...sessionStorage }, { ...localStorage }])
+
+// Changes the game or its offer, and may leave it being looked back at.
+async function play(tab, below) {
+  const presses = await tab.texts(".panel > button:enabled, .tools button:enabled:not([aria-busy])")
+  const press = presses[below(2 * presses.length + 1)]
+  if (press) return tab.click(".panel button", press)
+  if (below(3) === 0) return tab.choose(["Windfall", "Blossom Time"][below(2)])
+  if ((await tab.texts(".hand")).length === 0) return
+  await tab.click(fork("ABCD"[below(4)]))
+  await tab.calm()
+}
+
+for (const seed of [2026, 2027]) {
+  test(`wherever Back and Forward lead, they show the tab's game and change nothing (${seed})`, () =>
+    withTab({}, async tab => {
+      const below = draws(seed), pages = 4
+      await tab.visit("/")
+      await tab.playAgainst("friend")
+      for (let page = 1; page < pages; page++) {
+        await markPage(tab)
+        await tab.visit(["/", "/?tree=6", "/?tree=0"][below(3)])
+      }
+
+      let page = pages - 1, kept = 0
+      for (let trip = 0; trip < 12; trip++) {
+        for (let steps = below(3); steps > 0; steps--) await play(tab, below)
+
+        // Another tab has since had the latest game, and won a star.
+        await tab.run(trip => {
+          localStorage.bout = `{"site":{"puzzle":"golden"},"rival":"mo","throws":[]}`
+          localStorage.trophies = `{"won":[{"puzzle":"windfall","rival":"${trip % 2 ? "mo" : "pip"}"}]}`
+        }, trip)
+        const [game, saved] = [await seen(tab), await stored(tab)]
+        const next = (page + 1 + below(pages - 1)) % pages
+        await markPage(tab)
+        await tab.go(next - page)
+        page = next
+        if (await isKept(tab)) kept++
+        assert.deepEqual(await seen(tab), game)
+        assert.deepEqual(await tab.texts(".stepper"), [])
+        assert.deepEqual(await stored(tab), saved)
+        await tab.click(".choices button")
+        assert.equal((await tab.texts(".stars"))[0], trip % 2 ? "★★☆" : "★☆☆")
+        await tab.click("dialog header button")
+      }
+
+      assert(kept > 0)
+    }))
+}
