@@ -40,7 +40,7 @@ On a phone, "Copy link" is beside the page's title, and the words about a link a
 
 "Look back" works once a game has a throw, while no cascade is showing and the game is over or awaits a person. It opens at the first throw, and shows the tree and the shoes as they were just before it, with its forecast, its story and its mark. Previous and Next step through both children's throws, and stop at the ends. So do the left and right arrow keys, unless the list of rivals has the focus. Choosing a throw in the list goes to it, and Done or Escape returns to the game. On a desktop the list scrolls to keep the throw that's shown in view, and moves nothing else. A mark's arrival doesn't pull the list back if you've scrolled away from that throw. In a window too short for the list, you still scroll down to it yourself.
 
-Meanwhile no throw can be made, and Hint, Undo, S, H and U do nothing. A hint that was still being searched for is dropped. Looking back changes no game, offer or star. A reload, a new tree, a new rival, Start over or "Back to last game" ends it, and treats the whole game as it always does.
+Meanwhile no throw can be made, and Hint, Undo, S, H and U do nothing. A hint that was still being searched for is dropped. Looking back changes no game, offer or star. A reload, the browser's Back or Forward, a new tree, a new rival, Start over or "Back to last game" ends it, and treats the whole game as it always does.
 
 Every throw, a rival's too, gets the first of these marks that fits. **A mark sees no further than a hint,** and counts throws in the same way, so a throw that's "Safe for now" may still lose in the end.
 
@@ -66,6 +66,7 @@ On a phone as small as 360 by 640, every fork, the mark, Previous and Next are i
 - A new tree, a new rival or Start over replaces the game without asking. If that game was unfinished and had a throw, "Back to last game" restores its tree, rival and throws, and a rival whose turn it was goes on to throw. "Try from here" offers the whole game in the same way, even a finished one.
 - An offer ends only when it's used, or when a throw is made, even one that's then undone. Until then it outlasts a reload, and nothing replaces it: not Undo, another "Try from here", Start over, or a new tree or rival.
 - Each tab reloads to its own game and its own offer, even if it has no throw yet. A newly opened tab carries on from the game that changed last in any tab, with no offer. A browser's "Duplicate tab" counts as a reload, so the copy starts with its original's game and offer. Stars are shared by all tabs.
+- The browser's Back and Forward buttons show the tab's game and offer as they now stand, just as a reload does, and change nothing.
 
 ## The rules
 
@@ -120,7 +121,7 @@ On a phone as small as 360 by 640, every fork, the mark, Previous and Next are i
 - The code that copies a link never touches the saved games, offers or stars (`copy_link`). That the rest of the page leaves them alone meanwhile is only tested.
 
 **Where the proofs stop**
-- Apart from the one about copying, they're about the rules and not the page. That the page shows the right game, and that games, offers and stars are saved and come back, is only tested. The browser's Back button isn't even tested, and after a link it can bring up an old game and lose throws ([REVIEWS.md](REVIEWS.md)).
+- Apart from the one about copying, they're about the rules and not the page. That the page shows the right game, and that games, offers and stars are saved and come back, is only tested.
 - An allowed throw is proved to play out without a panic, unless a tree is deep enough to overflow the stack. Dealing a tree, choosing a throw and marking one are only proved right if they give an answer, so a panic there isn't ruled out.
 - Choosing a throw always ends, but it isn't proved that a wild tree is ever found, or how long anything takes.
 - The proofs take the shoes' weights, a child's reach and the ten rounds from the code.
@@ -140,6 +141,7 @@ A deal panics if its tree is out of order, or if it wouldn't start a game. Tests
 - Looking back: that it changes no game, offer or star, that each mark and better throw is shown with its own throw and in the right words, and that "Try from here" cuts at the throw that's shown. Marks are also compared with a plain judge's, on random tangles (rules/marks.tests).
 - Links: how a name is spelled, that the link is the page's address with the tree that's showing, what opening one does to the rival, the game and the offer, when the words come and go, and that copying leaves you where you were. The test's browser refuses to copy through a port, so a real refusal, and selecting the link, have only been tried by hand.
 - Saving, and awarding stars. Games are reloaded at drawn moments, and three tabs take drawn steps against a plain model of each one's game and offer. That "Duplicate tab" copies them is the browser's doing, and hasn't been tried.
+- Back and Forward, with drawn steps among pages that Chromium has kept as they were left (test/history.mjs).
 - What's in view and readable at 1280 by 800, 360 by 640 and 390 by 664: the warning, the trees' names, a forecast's notes and ghosts, the controls for looking back, "Copy link" and its words, and on the desktop the listed throw that's shown. That's measured in whatever font the test's browser has.
 - That rivals, hints and marks work with no worker. The test takes it away through a port, so how a real browser reports that it has none has only been tried by hand.
 
@@ -158,6 +160,8 @@ A game is tested with the sound on, but no test hears it.
 | thinking.stet | The port that runs a search in a worker |
 | words.stet | The sentences about a game |
 | the rest | The scene, the controls, the dialogs, the keys and the sounds |
+
+The scripts in test/ drive the built site in Chromium, for what a page test's browser doesn't have. `stet test --scripts` runs them.
 
 A saved game is only a deal and a list of throws, and a link only names a deal. So a change to how deals are made changes the puzzles and where old links lead, and a change to the rules can stop an old link's deal from being a wild tree. Tests pin the puzzles and a few links.
 

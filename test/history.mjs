@@ -94,7 +94,9 @@ for (const seed of [2026, 2027]) {
       await tab.playAgainst("friend")
       for (let page = 1; page < pages; page++) {
         await markPage(tab)
-        await tab.visit(["/", "/?tree=6", "/?tree=0"][below(3)])
+
+        // A visit to the very address that's showing would add nothing to the history.
+        await tab.visit(`/?page=${page}` + ["", "&tree=6", "&tree=0"][below(3)])
       }
 
       let page = pages - 1, kept = 0

@@ -1,4 +1,5 @@
 // The game that's being played, and all that can be done to it.
+import browser
 import storage
 import ./address
 import ./looking
@@ -25,6 +26,16 @@ var seat = @saved_seat.found else Seat(@latest_bout.value)
 task take_first_seat {
   save(@seat)
   if address.site is some(site) { visit(site) }
+}
+
+// Back and Forward can bring a page back just as it was left, though its tab has played on since.
+task retake_seat {
+  window.on_pageshow(event => {
+    if not event.persisted { return }
+    @saved_seat.read_again()
+    @seat = @saved_seat.found else @seat
+    begin(@seat)
+  })
 }
 
 pub live bout = @seat.bout
