@@ -1,4 +1,4 @@
-// What has to be in view, and readable, on a desktop and on small phones.
+// What has to be in view, and readable, in windows of every size.
 import json
 import random
 import test_tabs { BoundingBox, BrowserTab, css, open_blank_tab }
@@ -64,6 +64,32 @@ test "a phone shows the warning, the forks and the shoes together" {
   tab.tap(fork('G'))
   wait_for_calm(tab)
   expect headline(tab) == "Red wins!"
+}
+
+fn aim(tab: BrowserTab, screen: Screen, shoe: Str, letter: u8) {
+  if screen.is_touched { return tap_to_aim(tab, shoe, letter) }
+  helpers.pick(tab, shoe)
+  tab.hover(fork(letter))
+}
+
+test "half a laptop's screen, a phone on its side and a tablet show the warning too" {
+  screen = each(
+    Screen { width: 720, height: 790, is_touched: false },
+    Screen { width: 768, height: 730, is_touched: false },
+    Screen { width: 853, height: 790, is_touched: false },
+    Screen { width: 960, height: 860, is_touched: false },
+    Screen { width: 640, height: 360 },
+    Screen { width: 667, height: 375 },
+    Screen { width: 717, height: 750 },
+    Screen { width: 768, height: 954 },
+  )
+  tab = open_on(screen, samples.bout_of(:windfall, [(:skate, 'G')]))
+  forks = tab.bounding_boxes(css(".target"))
+  aim(tab, screen, "skate", 'F')
+  expect tab.texts(css(".stakes")) == ["Careful! This throw gives Red the win."]
+  expect tab.count(css(".fork")) == 9 and tab.count(css(".hand button")) == 3
+  expect is_in_view(tab, screen, ".stakes, .fork, .hand button")
+  expect tab.bounding_boxes(css(".target")) == forks
 }
 
 test "after a slip, a phone shows the way back, clear of all else" {

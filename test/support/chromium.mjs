@@ -149,6 +149,12 @@ class Tab {
     for (const type of ["mouseMoved", "mousePressed", "mouseReleased"]) await this.point(type, at)
   }
 
+  async tap(selector) {
+    await this.send("Input.dispatchTouchEvent", { type: "touchStart", touchPoints: [await this.middle(selector)] })
+    await this.send("Input.dispatchTouchEvent", { type: "touchEnd", touchPoints: [] })
+    await this.draw()
+  }
+
   async playAgainst(rival) {
     await this.run(rival => {
       const list = document.querySelector("select")
