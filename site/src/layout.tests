@@ -153,6 +153,49 @@ test "on a phone, any tree shows any ending's sentence, and aiming moves and cov
   }
 }
 
+// The smallest windows, those on either side of a change of layout, and some that are drawn.
+fn windows(edit rng: random.Rng) -> List<(Int, Int)> {
+  edges: List<(Int, Int)> = [
+    (360, 640), (360, 1000), (520, 640), (521, 640), (639, 640), (640, 360), (640, 480), (640, 481),
+    (640, 533), (640, 534), (699, 360), (699, 583), (700, 360), (700, 481), (700, 584), (700, 620),
+    (700, 621), (746, 621), (1000, 834), (2560, 360), (2560, 1440),
+  ]
+  upright = List.filled_by(8, _ => (360 + rng.below(800), 640 + rng.below(600)))
+  edges + upright + List.filled_by(8, _ => (640 + rng.below(800), 360 + rng.below(500)))
+}
+
+// The forks, in a window that has just been given this size.
+fn forks_in(tab: BrowserTab, size: (Int, Int)) -> List<BoundingBox> {
+  tab.resize(size.0, size.1)
+  tab.bounding_boxes(css(".target"))
+}
+
+fn bottom(box: BoundingBox) -> F64 { box.y + box.height }
+
+test "any window that's large enough shows any ending's sentence, with the forks and the shoes"
+    with Copier = NoClipboard {} {
+  set_time_limit(120s)
+  (is_touched, stakes, has_link) = (each(true, false), each(Stakes.all), each(false, true))
+  var rng = random.new(Int(stakes))
+  (bout, throw) = game_with(stakes, oak, edit rng)
+  tab = open_on(Screen { ..desktop, is_touched }, bout)
+
+  // A link to copy by hand takes up more room.
+  if has_link { tab.click("Copy link") }
+  helpers.pick(tab, bout.replay().1.shoes[throw.shoe].kind.label)
+  sizes = windows(edit rng)
+  unaimed = sizes.map(size => forks_in(tab, size))
+  tab.resize(desktop.width, desktop.height)
+  tab.focus(fork(u8(Int('A') + throw.fork)))
+  for i, (width, height) in sizes {
+    forks = forks_in(tab, (width, height))
+    expect forks == unaimed[i]
+    expect is_in_view(tab, Screen { width, height }, ".fork, .hand button, .stakes")
+    expect bottom(tab.bounding_box(css(".stakes"))) <= bottom(tab.bounding_box(css(".panel")))
+    expect not do_touch(forks, tab.bounding_boxes(css(".masthead, .panel")))
+  }
+}
+
 // Whether the tree's name is all there, and inside its button.
 fn is_name_whole(tab: BrowserTab) -> Bool {
   (name, button) =
