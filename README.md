@@ -9,7 +9,9 @@ It's written in Stet, whose pages are experimental. It has only been tried in Ch
 
 ## Playing
 
-Pick a shoe, and point at a fork to see what would fall and who would get what back. A note over a tag gives the load that its branch would end up with, or the load that would make it dip. Click to throw. On a touch screen the first tap aims and the second throws. With a keyboard, Tab aims, Enter throws, S picks the next shoe, H gives a hint and U undoes, even while the list of rivals has the focus. A key that's held down acts once. A throw is always the one that was forecast, so a click or Enter on any other fork only aims there. On a phone as small as 360 by 640, the tree shrinks so that every fork, the shoes to throw and the sentence that says a throw wins, loses or draws are in view together.
+Pick a shoe, and point at a fork to see what would fall and who would get what back. A note over a tag gives the load that its branch would end up with, or the load that would make it dip. Click to throw. On a touch screen the first tap aims and the second throws. With a keyboard, Tab aims, Enter throws, S picks the next shoe, H gives a hint and U undoes, even while the list of rivals has the focus. A key that's held down acts once. A throw is always the one that was forecast, so a click or Enter on any other fork only aims there.
+
+In any window that's at least 360 by 640, or at least 640 by 360, the tree shrinks so that every fork, the shoes to throw and the whole sentence that says a throw wins, loses or draws are in view together. That also goes for 360 by 640 with the browser's text size at 20. Aiming moves no fork.
 
 The orchard has nine trees that each hide a sure win in two to four throws, and any number of wild ones. Play a friend on the same screen, or one of three rivals. Beating a rival at a puzzle earns one, two or three stars, with or without hints. Choosing another tree or rival starts a new game.
 
@@ -143,6 +145,7 @@ A deal panics if its tree is out of order, or if it wouldn't start a game. Tests
 - Saving, and awarding stars. Games are reloaded at drawn moments, and three tabs take drawn steps against a plain model of each one's game and offer. That "Duplicate tab" copies them is the browser's doing, and hasn't been tried.
 - Back and Forward, with drawn steps among pages that Chromium has kept as they were left (test/history.mjs).
 - What's in view and readable at 1280 by 800, 360 by 640 and 390 by 664: the warning, the trees' names, a forecast's notes and ghosts, the controls for looking back, "Copy link" and its words, and on the desktop the listed throw that's shown. That's measured in whatever font the test's browser has.
+- That the forks, the shoes and the warning are in view in other windows: the smallest, those on either side of each change of layout, some drawn sizes, and 360 by 640 with larger text (layout.tests, test/in_view.mjs).
 - That rivals, hints and marks work with no worker. The test takes it away through a port, so how a real browser reports that it has none has only been tried by hand.
 
 A game is tested with the sound on, but no test hears it.

@@ -13,19 +13,37 @@
   --paper: #fffaf0;
 }
 
-/* On a phone, the tree is between the title and the controls. It shrinks to leave room on the first
-   screen for the top of the panel, as far down as a throw's warning. The rest is scrolled to. */
+/* In an upright window, the tree is between the title and the controls. It shrinks to leave room on
+   the first screen for the top of the panel, as far down as a throw's warning. The rest is scrolled
+   to. */
 main {
   --dusk: 0%;
+  --least-tree: min(66dvh, 17rem);
+  --panel-top: 9.5rem;
   display: grid;
   grid-template:
     "masthead" auto
-    "stage" minmax(min(66dvh, 17rem), min(66dvh, 100vw * 830 / 800))
-    "panel" minmax(9.5rem, 1fr)
+    "stage" minmax(var(--least-tree), min(66dvh, 100vw * 830 / 800))
+    "panel" minmax(var(--panel-top), 1fr)
     / minmax(0, 1fr);
   height: 100dvh;
   color: var(--ink);
   background: var(--paper);
+}
+
+/* Where the warning has to be in view, the tree gives way to it. */
+@media (min-width: 360px) and (min-height: 640px), (min-width: 640px) {
+  main { --least-tree: 140px }
+}
+
+/* Here the panel has its full-size controls. */
+@media (min-width: 700px) and (min-height: 861px) {
+  main { --panel-top: 14rem }
+}
+
+/* The whole page may just fit, until a long forecast brings a scroll bar. That mustn't move a fork. */
+@media (min-height: 700px) and (aspect-ratio < 6 / 5) {
+  html { scrollbar-gutter: stable }
 }
 
 .stage {
@@ -45,7 +63,7 @@ main {
 .panel { grid-area: panel; align-self: start; padding: 12px 14px; background: var(--paper) }
 
 /* In a wide window, the field fills it, and the title and controls are a card on the right. */
-@media (min-width: 700px) and (min-aspect-ratio: 6 / 5) {
+@media (min-width: 640px) and (min-aspect-ratio: 6 / 5) {
   main {
     --card-width: clamp(360px, 28vw, 400px);
     grid-template: ". masthead" auto ". panel" minmax(0, 1fr) / minmax(0, 1fr) var(--card-width);
@@ -67,7 +85,7 @@ main {
 }
 
 /* A phone on its side has no height to spare. */
-@media (min-width: 700px) and (max-height: 480px) {
+@media (min-width: 640px) and (max-height: 480px) {
   .masthead { margin-top: 8px; padding: 4px 14px 8px }
   .masthead h1 { font-size: 1rem }
   .panel { max-height: calc(100% - 8px); padding: 8px 14px }

@@ -183,6 +183,9 @@ test "any window that's large enough shows any ending's sentence, with the forks
   // A link to copy by hand takes up more room.
   if has_link { tab.click("Copy link") }
   helpers.pick(tab, bout.replay().1.shoes[throw.shoe].kind.label)
+
+  // In this corner no fork can pass under the mouse, which would aim there.
+  tab.point_at(css("main"), 1.0, 1.0)
   sizes = windows(edit rng)
   unaimed = sizes.map(size => forks_in(tab, size))
   tab.resize(desktop.width, desktop.height)

@@ -18,7 +18,7 @@
 .title button { flex: none; width: 2rem; min-width: 0; padding: 0 }
 
 /* The card is too narrow for a long name beside the rival. */
-@media (min-width: 700px) and (min-aspect-ratio: 6 / 5) and (min-height: 481px) {
+@media (min-width: 640px) and (min-aspect-ratio: 6 / 5) and (min-height: 481px) {
   .title { grid-column: 1 / -1 }
   .choices { grid-row: 2; flex-direction: column }
   .choices button { flex: none; margin-right: calc(5rem + 8px) }
@@ -38,4 +38,9 @@
 
 @media (max-height: 480px) {
   .goal { display: none }
+}
+
+/* A link to copy by hand would push a throw's warning out of a short card. */
+@media (max-height: 620px) {
+  .by-hand + .goal { display: none }
 }

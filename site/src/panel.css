@@ -71,12 +71,20 @@
 .tools button, .look-back, .way-back { background: var(--sand) }
 .tools button:hover:enabled, .look-back:hover:enabled, .way-back:hover { background: var(--edge) }
 
-@media (max-width: 699px), (max-height: 620px) {
+@media (max-width: 699px), (max-height: 620px), (max-height: 860px) and (aspect-ratio < 6 / 5) {
   .panel { gap: 8px }
   .turn h2 { font-size: 1.15rem }
   .hand button { height: 60px; font-size: 0.7rem }
   .hand svg { height: 34px }
   .outlook { min-height: 6.2rem; font-size: 0.82rem }
+
+  /* Over a story of one line, the warning would sink below the window. */
+  .stakes + p { align-content: center; min-height: 2lh }
+}
+
+/* At the usual text size a phone has room for one line of warning, even beside a scroll bar. */
+@media (min-width: 22.5em) and (max-width: 520px) {
+  .stakes { white-space: nowrap }
 }
 
 /* A phone's tools are off the screen, so the way back goes beside the headline, with the round
@@ -95,4 +103,8 @@
     padding-inline: 8px;
     font-size: 0.82rem;
   }
+}
+
+@media (min-width: 640px) and (max-height: 480px) {
+  .has-way-back .way-back, .is-over .look-back { top: 2px }
 }
