@@ -1,7 +1,9 @@
 // Several tabs of one browser, each with a game of its own.
 import random
 import test_tabs { BrowserTab, becomes_true, css, open_tab }
-import ./helpers { choose, diary, fork, loads, open_game, reload, throw, way_back }
+import ./helpers {
+  choose, diary, fork, headline, loads, open_game, open_link, reload, throw, way_back,
+}
 
 with test_tabs
 
@@ -25,7 +27,7 @@ test "each tab reloads to its own game, and a new one has the latest to change" 
     expect tab.is_visible("2. Blossom Time") and diary(tab).is_empty()
   }
 
-  expect [first, second, third].map(tab => tab.is_visible(way_back)) == [false, true, false]
+  expect [first, second, third].map(tab => tab.is_visible(way_back)) == [false, true, true]
 }
 
 test "a tab that has never been touched reloads to its own game too" {
@@ -33,6 +35,41 @@ test "a tab that has never been touched reloads to its own game too" {
   throw(open_game(), "flip-flop", 'A')
   reload(idle)
   expect idle.value("Rival") == "pip" and diary(idle).is_empty()
+}
+
+// Leaves a game unfinished, and goes on to Bumper Crop in a new tab.
+fn leave_game_for_bumper(is_by_link: Bool) -> BrowserTab {
+  yesterday = open_game()
+  throw(yesterday, "flip-flop", 'A')
+  yesterday.close()
+  tab = open_link(if is_by_link { "/?tree=6" } else { "/" })
+  if not is_by_link { choose(tab, "Bumper Crop") }
+  tab
+}
+
+test "a new tab still offers the game that was replaced in a tab that's closed" {
+  leave_game_for_bumper(each(true, false)).close()
+  tab = new_tab()
+  expect tab.is_visible("6. Bumper Crop") and diary(tab).is_empty()
+  tab.click(way_back)
+  expect tab.is_visible("1. Windfall") and tab.value("Rival") == "friend"
+  expect headline(tab) == "Blue’s throw" and loads(tab).starts_with("1/7 ")
+}
+
+test "an offer that a new tab takes up is its own from then on" {
+  linked = leave_game_for_bumper(true)
+  second = new_tab()
+  expect linked.is_visible(way_back) and second.is_visible(way_back)
+  throw(second, "clog", 'A')
+  for tab in [second, new_tab()] {
+    expect tab.is_visible("6. Bumper Crop") and diary(tab).size == 1
+    expect not tab.is_visible(way_back)
+  }
+
+  for _ in 0..2 {
+    expect diary(linked).is_empty() and linked.is_visible(way_back)
+    reload(linked)
+  }
 }
 
 // A game, as a player can tell it from any other.

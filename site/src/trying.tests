@@ -62,10 +62,12 @@ test "going back while looking back ends the looking" {
   expect_whole_bumper_game(tab)
 }
 
-test "a new tab carries on from the game that was cut back, with no offer" {
+test "a new tab carries on from the game that was cut back, and offers the whole of it" {
   try_from(look_at(bumper_bout()), 4)
   tab = open_tab("/")
-  expect diary(tab).size == 3 and not tab.is_visible(way_back)
+  expect diary(tab).size == 3
+  tab.click(way_back)
+  expect_whole_bumper_game(tab)
 }
 
 test "against a rival, only your own throws can be tried again, and that can earn stars" {
