@@ -98,6 +98,7 @@ type Step =
   | try_again
   | reload
   | reopen
+  | open_link
 
 // These are likelier than the rest, so that games get somewhere and offers are taken.
 const steps: List<Step> = [:throw, :throw, :throw, :throw, :go_back, :try_again] + Step.all
@@ -125,10 +126,10 @@ fn take_step(tab: BrowserTab, step: Step, edit rng: random.Rng) {
       tab.click(if step == :look { "Done" } else { "Try from here" })
     }
     :reload => reload(tab)
-    :reopen => tab.close()
+    :reopen | :open_link => tab.close()
   }
 
-  if step != :reopen {
+  if step is not :reopen | :open_link {
     expect becomes_true(60s, () => tab.is_enabled("Hint") or is_over(tab))
   }
 }
@@ -136,8 +137,8 @@ fn take_step(tab: BrowserTab, step: Step, edit rng: random.Rng) {
 test "whatever three tabs do, each keeps its own game and its own way back" {
   set_time_limit(120s)
   var rng = random.new(each(0..4))
-  var latest = seen(open_game())
-  var players = List.filled_by(3, _ => Player { tab: new_tab(), game: latest })
+  var latest = Player { tab: open_game(), game: seen(new_tab()) }
+  var players = List.filled_by(3, _ => Player { ..latest, tab: new_tab() })
   for _ in 0..50 {
     edit player = players[rng.below(players.size)]
     (tab, step) = (player.tab, steps[rng.below(steps.size)])
@@ -163,10 +164,20 @@ test "whatever three tabs do, each keeps its own game and its own way back" {
       }
       :go_back => player.game = player.offer.take() else before
       :look | :reload => {}
-      :reopen => player = Player { tab: new_tab(), game: latest }
+      :reopen => player = Player { ..latest, tab: new_tab() }
+      :open_link => {
+        plain = new_tab()
+        is_replaced = latest.game.title != "6. Bumper Crop"
+        is_offered = is_replaced and not latest.game.throws.is_empty() and not is_over(plain)
+        plain.close()
+        player = Player { ..latest, tab: open_link("/?tree=6") }
+        if is_replaced { player.game = seen(player.tab) }
+        if is_offered { player.offer = player.offer else latest.game }
+        latest = player
+      }
     }
 
-    if player.game != before { latest = player.game }
+    if player.game != before { latest = player }
     for other in players {
       expect seen(other.tab) == other.game
       expect other.tab.is_visible(way_back) == (other.offer is not none)
