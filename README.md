@@ -67,7 +67,7 @@ On a phone as small as 360 by 640, every fork, the mark, Previous and Next are i
 - A throw, a person's or a rival's, counts as it leaves the hand, along with any stars that it wins. So a reload or a new tree during its cascade loses neither. Undo takes back a throw that's in the air, and never removes stars.
 - A new tree, a new rival or Start over replaces the game without asking. If that game was unfinished and had a throw, "Back to last game" restores its tree, rival and throws, and a rival whose turn it was goes on to throw. "Try from here" offers the whole game in the same way, even a finished one.
 - An offer ends only when it's used, or when a throw is made, even one that's then undone. Until then it outlasts a reload, and nothing replaces it: not Undo, another "Try from here", Start over, or a new tree or rival.
-- Each tab reloads to its own game and its own offer, even if it has no throw yet. A newly opened tab carries on from the game that changed last in any tab, with no offer. A browser's "Duplicate tab" counts as a reload, so the copy starts with its original's game and offer. Stars are shared by all tabs.
+- Each tab reloads to its own game and its own offer, even if it has no throw yet. A newly opened tab carries on from the game that changed last in any tab, together with the offer that stood beside it, however that came about. From then on both are its own. A browser's "Duplicate tab" counts as a reload, so the copy starts with its original's game and offer. Stars are shared by all tabs.
 - The browser's Back and Forward buttons show the tab's game and offer as they now stand, just as a reload does, and change nothing.
 
 ## The rules
@@ -142,7 +142,7 @@ A deal panics if its tree is out of order, or if it wouldn't start a game. Tests
 - All that the page draws and says, and that it passes the right game and the right foresight to the rules: the tags, the words of forecasts and hints, the animation, the pointer, touch and keys, that a throw is the one that was forecast, the Undo button and whose throws count as a person's.
 - Looking back: that it changes no game, offer or star, that each mark and better throw is shown with its own throw and in the right words, and that "Try from here" cuts at the throw that's shown. Marks are also compared with a plain judge's, on random tangles (rules/marks.tests).
 - Links: how a name is spelled, that the link is the page's address with the tree that's showing, what opening one does to the rival, the game and the offer, when the words come and go, and that copying leaves you where you were. The test's browser refuses to copy through a port, so a real refusal, and selecting the link, have only been tried by hand.
-- Saving, and awarding stars. Games are reloaded at drawn moments, and three tabs take drawn steps against a plain model of each one's game and offer. That "Duplicate tab" copies them is the browser's doing, and hasn't been tried.
+- Saving, and awarding stars. Games are reloaded at drawn moments, and three tabs take drawn steps, and open links, against a plain model of each one's game and offer. That "Duplicate tab" copies them is the browser's doing, and hasn't been tried.
 - Back and Forward, with drawn steps among pages that Chromium has kept as they were left (test/history.mjs).
 - What's in view and readable at 1280 by 800, 360 by 640 and 390 by 664: the warning, the trees' names, a forecast's notes and ghosts, the controls for looking back, "Copy link" and its words, and on the desktop the listed throw that's shown. That's measured in whatever font the test's browser has.
 - That the forks, the shoes and the warning are in view in other windows: the smallest, those on either side of each change of layout, some drawn sizes, and 360 by 640 with larger text (layout.tests, test/in_view.mjs).

@@ -81,7 +81,8 @@ test "copying during a cascade, after it or while looking back leaves me where I
 }
 
 fn saved(tab: BrowserTab) -> List<Text?> {
-  [tab.stored(:local, "bout"), tab.stored(:local, "trophies"), tab.stored(:session, "seat")]
+  ["bout", "latest_seat", "trophies"].map(key => tab.stored(:local, key))
+    + [tab.stored(:session, "seat")]
 }
 
 test "copying changes no game, offer or star, and doesn't make this tab's game the latest"

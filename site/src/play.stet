@@ -17,10 +17,12 @@ import ./words { Voice }
 
 pub live trophies = storage.slot("trophies", Trophies())
 
-// Each tab plays a game of its own, and a new one carries on from the latest to change in any.
+// Each tab plays a game of its own, and a new one carries on from the latest to change in any,
+// with the offer that stood beside it. Earlier versions of the page save only the bout.
 live latest_bout = storage.slot("bout", Bout {})
+live latest_seat = storage.slot("latest_seat", Seat(Bout {}))
 live saved_seat = storage.slot("seat", Seat(Bout {}), area: :session)
-var seat = @saved_seat.found else Seat(@latest_bout.value)
+var seat = @saved_seat.found else @latest_seat.value.resuming(@latest_bout.value)
 
 // The game that a tab opens with is its own from then on, even if it's never touched.
 task take_first_seat {
@@ -204,7 +206,11 @@ fn show(beat: film.Beat) {
 
 fn save(next: Seat) {
   // The latest bout may be another tab's, which only a change to this one should replace.
-  if next.bout != @bout { @latest_bout.set(next.bout) }
+  if next.bout != @bout {
+    @latest_bout.set(next.bout)
+    @latest_seat.set(next)
+  }
+
   @saved_seat.set(next)
   @seat = next
 }

@@ -218,3 +218,9 @@ test "an offer that was saved before games could be cut back still opens" {
   expect tab.is_visible("1. Windfall")
     and diary(tab) == ["Red’s flip-flop lands on A. Nothing dips."]
 }
+
+test "a game that an earlier version of the page saves since isn't given another game's offer" {
+  leave_game_for_bumper(true).close()
+  tab = helpers.open_saved(`{"site":{"puzzle":"blossom"},"rival":"mo","throws":[]}`)
+  expect tab.is_visible("2. Blossom Time") and not tab.is_visible(way_back)
+}

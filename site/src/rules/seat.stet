@@ -21,6 +21,14 @@ pub fn Seat.new(bout: Bout) -> Seat {
   Seat { bout, replaced: none }
 }
 
+// The seat that carries on from a bout. It has this seat's offer only if that stood beside it.
+pub fn Seat.resuming(self, bout: Bout) -> Seat {
+  claim result.bout == bout
+  claim result.replaced == if bout == @bout { @replaced } else { none }
+
+  if bout == @bout { self } else { Seat(bout) }
+}
+
 pub fn Seat.followed_by(self, throw: Throw) -> Seat {
   claim result.bout == @bout.followed_by(throw) and result.replaced is none
 
