@@ -33,6 +33,19 @@ test "a link to a wild tree keeps my rival, and the rest of the address is ignor
   expect [tag(tab, 'A'), tag(tab, 'F'), tag(tab, 'L')] == ["2/6", "15/19", "3/3"]
 }
 
+test "a link to a wild tree that the orchard would pass over still opens it" {
+  tab = open_link("/?tree=oak-383506")
+  for _ in 0..2 {
+    expect tab.is_visible("A wild oak")
+    expect [tag(tab, 'B'), tag(tab, 'K'), tag(tab, 'O')] == ["5/9", "7/9", "0/3"]
+    reload(tab)
+  }
+
+  expect helpers.read_hint(tab) == "Bleak, but this holds out longest:"
+  tab.click("Copy link")
+  expect tab.copied() == "https://page.test/?tree=oak-383506"
+}
+
 test "a link offers back the game that it replaces, even after a second link" {
   first = open_game()
   throw(first, "flip-flop", 'A')

@@ -1,3 +1,5 @@
+import ./rivals { Prospect }
+
 test "each puzzle can be won in its par, and in no fewer throws" {
   set_time_limit(120s)
   puzzle = each(Puzzle.all)
@@ -28,6 +30,16 @@ test "nobody can force a win on a wild tree in the first two rounds" {
   game = wild_deal(each(0, 1, 2, 3, 4, 77, u32.max_value())).game()
   var search = Search()
   expect not search.wins_by(game, each(:first, :second), 4)
+}
+
+fn first_hint(deal: Deal) -> Prospect? {
+  rivals.advise(deal.game(), rivals.hint_foresight, 0)?.prospect
+}
+
+test "the orchard passes over an oak whose first hint is bleak" {
+  set_time_limit(120s)
+  expect first_hint(dealt(:oak, 2, 383_506)) == :bleak
+  expect wild_deal(383_504).species == :oak and first_hint(wild_deal(383_504)) != :bleak
 }
 
 test "wild trees come in every species, and numbers that are far apart give different ones" {
