@@ -58,6 +58,15 @@ test "a wild tree is new each time, even after a reload" {
   expect seen.size == 8
 }
 
+test "no wild tree's first hint is bleak, whoever the rival is" {
+  set_time_limit(120s)
+  tab = open_game(against: each("vs a friend", "vs Wren ★★★"))
+  for _ in 0..8 {
+    choose(tab, "A wild tree")
+    expect not helpers.read_hint(tab).starts_with("Bleak")
+  }
+}
+
 test "a game on a wild tree carries on after a reload" {
   tab = open_game()
   choose(tab, "A wild tree")

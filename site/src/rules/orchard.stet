@@ -2,6 +2,7 @@
 import json { Json }
 import ./deal { Deal }
 import ./game { Game }
+import ./rivals { advise, hint_foresight }
 import ./search { Search, is_sure_to_win }
 import ./shoes { Child }
 import ./species { Species }
@@ -36,6 +37,12 @@ pub spec fn is_wild(deal: Deal) -> Bool {
 // Most deals can be won almost at once. This finds the next one that can't, by either child.
 pub fn wild_deal(number: u32) -> Deal {
   claim is_wild(result)
+
+  // Nobody is dealt a game that they're told is lost before they've thrown.
+  claim if advise(result.game(), hint_foresight, 0) returns hint { hint?.prospect != :bleak }
+
+  // A hint sees three of the second child's throws, which take six turns.
+  claim not is_sure_to_win(result.game(), :second, 6)
 
   species = Species.all[number % Species.all.size]
   var seed = number

@@ -33,7 +33,7 @@ test "nobody can force a win on a wild tree in the first two rounds" {
 }
 
 fn first_hint(deal: Deal) -> Prospect? {
-  rivals.advise(deal.game(), rivals.hint_foresight, 0)?.prospect
+  advise(deal.game(), hint_foresight, 0)?.prospect
 }
 
 test "the orchard passes over an oak whose first hint is bleak" {
