@@ -15,6 +15,8 @@ In any window that's at least 360 by 640, or at least 640 by 360, the tree shrin
 
 The orchard has nine trees that each hide a sure win in two to four throws, and any number of wild ones. Play a friend on the same screen, or one of three rivals. Beating a rival at a puzzle earns one, two or three stars, with or without hints. Choosing another tree or rival starts a new game.
 
+"A wild tree" and "Find a wild tree" never pick a tree whose first hint is bleak, whoever the rival is, or one on which either child can force a win in the first two rounds. That first hint sees three of the second child's throws, so a win that takes them four or more isn't ruled out.
+
 | Who | Sees a sure win within this many of their own throws | Sees a sure loss within this many of the other child's |
 |-|-|-|
 | Pip | 1 | 0, so only a throw that hands over the game at once |
@@ -34,6 +36,7 @@ In looking ahead, a missed turn counts as a throw, and an ending is in sight onl
 - A link is followed once, and then leaves the address bar, so a reload keeps the game that you've gone on to.
 - If a link names none of the game's trees, the page opens as it would have without it, and says "That link doesn't lead to a tree." That outlasts a reload and a rival's throw, and goes when a person throws or chooses a tree.
 - A tree has to be spelled as "Copy link" spells it, so `06` and `Apple-359803` name none. Nor does a kind and number on which either child could force a win in the first two rounds, since no wild tree is like that.
+- A link or a saved game opens its wild tree even if the first hint there is bleak.
 - Anything else in the address is ignored, and isn't copied.
 
 On a phone, "Copy link" is beside the page's title, and the words about a link are in the sky, so they move nothing and hide no fork. The tree shrinks to make room for a link that has to be copied by hand.
@@ -112,6 +115,7 @@ On a phone as small as 360 by 640, every fork, the mark, Previous and Next are i
 
 **The orchard and saved games**
 - Neither child can force a win on a wild tree in the first two rounds. That's checked as each one is picked or opened by a link, and the proof is that the check is right (`wild_deal`, `wild_deal_at`).
+- On a wild tree that the orchard picks, the second child has no sure win within three throws, and the first hint isn't bleak. That's checked as each one is picked, too (`wild_deal`).
 - A saved game is replayed by the rules from its deal, as far as its first throw that isn't allowed. Undo goes back to just before a person's latest throw (`Bout`).
 - A new game offers the old one back if it had a throw and was unfinished, but not if it was over. "Try from here" keeps the tree, the rival and just the earlier throws, and offers the whole game, over or not. Neither replaces an offer that's already standing, and nor does Undo (`Seat`).
 - "Back to last game" gives exactly the game on offer, and never costs a throw. Using the offer ends it, and so does a throw (`Seat`).
@@ -137,7 +141,8 @@ A deal panics if its tree is out of order, or if it wouldn't start a game. Tests
 - The weights, the reach and the ten rounds. Whole games are compared with a plain model that has its own copy of each, on dealt trees and on random tangles of branches (rules/model.tests).
 - That each deal starts as it should.
 - That each puzzle can be won in the number of throws that it states and no fewer, and that a hint finds that win.
-- That wild trees differ. There are roughly 400,000, and nothing remembers the earlier ones, so a repeat is only unlikely.
+- That wild trees differ. There are roughly 300,000 to pick, and nothing remembers the earlier ones, so a repeat is only unlikely.
+- That all five kinds come up, and that finding one holds up the page for less than a second, on a desktop (slow/wild_trees.mjs, which is run by hand).
 - That Pip and Mo look no further than the table says, and how a rival chooses when nothing is sure. Wren beats Mo and Mo beats Pip over a set of games.
 - All that the page draws and says, and that it passes the right game and the right foresight to the rules: the tags, the words of forecasts and hints, the animation, the pointer, touch and keys, that a throw is the one that was forecast, the Undo button and whose throws count as a person's.
 - Looking back: that it changes no game, offer or star, that each mark and better throw is shown with its own throw and in the right words, and that "Try from here" cuts at the throw that's shown. Marks are also compared with a plain judge's, on random tangles (rules/marks.tests).

@@ -51,6 +51,6 @@ test "nothing else names a tree" {
 }
 
 test "a deal that the orchard passes over, for being won too soon, isn't a wild tree" {
-  expect orchard.wild_deal(359_800).seed == 359_803
+  expect orchard.wild_deal(359_800).seed == 359_818
   expect site_named("apple-{each(359_800..359_803)}") is none
 }

@@ -34,7 +34,8 @@ pub spec fn is_wild(deal: Deal) -> Bool {
   deal.pair_count == 2 and every child: Child { not is_sure_to_win(deal.game(), child, 4) }
 }
 
-// Most deals can be won almost at once. This finds the next one that can't, by either child.
+// Most deals can be won almost at once. This finds the next one that can't, by either child, and
+// that isn't already lost. A link may still name a wild tree that is.
 pub fn wild_deal(number: u32) -> Deal {
   claim is_wild(result)
 
@@ -47,7 +48,7 @@ pub fn wild_deal(number: u32) -> Deal {
   species = Species.all[number % Species.all.size]
   var seed = number
   loop {
-    if wild_deal_at(species, seed) is some(deal) { return deal }
+    if wild_deal_at(species, seed) is some(deal) and not is_lost(deal.game()) { return deal }
     seed = seed +% 1
   }
 }
@@ -64,4 +65,9 @@ pub fn wild_deal_at(species: Species, seed: u32) -> Deal? {
 fn lasts_two_rounds(game: Game) -> Bool {
   var search = Search()
   not search.wins_by(game, :first, 4) and not search.wins_by(game, :second, 4)
+}
+
+fn is_lost(game: Game) -> Bool {
+  var search = Search()
+  search.wins_by(game, :second, 2 * hint_foresight.defense)
 }

@@ -32,14 +32,14 @@ test "nobody can force a win on a wild tree in the first two rounds" {
   expect not search.wins_by(game, each(:first, :second), 4)
 }
 
-fn first_hint(deal: Deal) -> Prospect? {
-  advise(deal.game(), hint_foresight, 0)?.prospect
-}
+fn first_hint(deal: Deal) -> Prospect? { advise(deal.game(), hint_foresight, 0)?.prospect }
 
-test "the orchard passes over an oak whose first hint is bleak" {
+test "the orchard passes over a wild tree whose first hint is bleak" {
   set_time_limit(120s)
-  expect first_hint(dealt(:oak, 2, 383_506)) == :bleak
-  expect wild_deal(383_504).species == :oak and first_hint(wild_deal(383_504)) != :bleak
+  (number, species, seed) =
+    each((u32(383_504), Species.oak, u32(383_506)), (u32(359_800), Species.apple, u32(359_803)))
+  expect wild_deal_at(species, seed) is some(deal) and first_hint(deal) == :bleak
+  expect wild_deal(number).species == species and first_hint(wild_deal(number)) != :bleak
 }
 
 test "wild trees come in every species, and numbers that are far apart give different ones" {

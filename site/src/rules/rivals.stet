@@ -133,6 +133,11 @@ pub fn advise(game: Game, foresight: Foresight, seed: Int) -> Advice? {
     is_doomed_within(game, foresight.defense)
   }
 
+  // So if it looks ahead at all, "bleak" means that the other child is sure to win.
+  claim if result is some(advice) and advice.prospect == :bleak and foresight.defense > 0 {
+    is_sure_to_win(game, game.thrower().other(), game.turns_taken + 2 * foresight.defense)
+  }
+
   // It never walks into a loss in sight that some throw would escape or put off.
   claim holds_out_longest(game, result, foresight.defense)
 
