@@ -2,7 +2,7 @@
 // The browser's Back and Forward buttons, which can bring a page back just as it was left.
 import assert from "node:assert/strict"
 import { test } from "node:test"
-import { fork, sleep, withTab } from "./support/chromium.mjs"
+import { draws, fork, sleep, withTab } from "./support/chromium.mjs"
 
 const wayBack = "Back to last game"
 
@@ -63,14 +63,6 @@ test("a rival who was about to throw doesn't replace the game after Back", () =>
   await tab.click(".way-back")
   assert.deepEqual(await seen(tab), windfall)
 }))
-
-// The same numbers on every run.
-function draws(seed) {
-  return limit => {
-    seed = seed * 48_271 % 2_147_483_647
-    return seed % limit
-  }
-}
 
 // All that's saved for this tab and for every other, the stars included.
 const stored = tab => tab.run(() => [{ ...sessionStorage }, { ...localStorage }])

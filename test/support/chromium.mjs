@@ -71,6 +71,14 @@ export async function withTab({ width = 1280, height = 800, touch = false, textS
   }
 }
 
+// The same numbers on every run.
+export function draws(seed) {
+  return limit => {
+    seed = seed * 48_271 % 2_147_483_647
+    return seed % limit
+  }
+}
+
 export const fork = letter => `#fork-${letter.charCodeAt(0) - 65} .target`
 export const shoe = kind => `.hand button[aria-label^=${kind}]`
 
