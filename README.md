@@ -9,7 +9,7 @@ It's written in Stet, whose pages are experimental. It has only been tried in Ch
 
 ## Playing
 
-Pick a shoe, and point at a fork to see what would fall and who would get what back. A note over a tag gives the load that its branch would end up with, or the load that would make it dip. Click to throw. On a touch screen the first tap aims and the second throws. With a keyboard, Tab aims, Enter throws, S picks the next shoe, H gives a hint and U undoes, even while the list of rivals has the focus. A key that's held down acts once. A throw is always the one that was forecast, so a click or Enter on any other fork only aims there.
+Pick a shoe, and point at a fork to see what would fall and who would get what back. A note over a tag gives the load that its branch would end up with, or the load that would make it dip. Click to throw. On a touch screen the first tap aims and the second throws. A stylus works just like a finger, even one that can hover, so its hovering aims at nothing. With a keyboard, Tab aims, Enter throws, S picks the next shoe, H gives a hint and U undoes, even while the list of rivals has the focus. A key that's held down acts once. A throw is always the one that was forecast, so a click or Enter on any other fork only aims there.
 
 In any window that's at least 360 by 640, or at least 640 by 360, the tree shrinks so that every fork, the shoes to throw and the whole sentence that says a throw wins, loses or draws are in view together. That also goes for 360 by 640 with the browser's text size at 20. Aiming moves no fork.
 
@@ -145,6 +145,7 @@ A deal panics if its tree is out of order, or if it wouldn't start a game. Tests
 - That all five kinds come up, and that finding one holds up the page for less than a second, on a desktop (slow/wild_trees.mjs, which is run by hand).
 - That Pip and Mo look no further than the table says, and how a rival chooses when nothing is sure. Wren beats Mo and Mo beats Pip over a set of games.
 - All that the page draws and says, and that it passes the right game and the right foresight to the rules: the tags, the words of forecasts and hints, the animation, the pointer, touch and keys, that a throw is the one that was forecast, the Undo button and whose throws count as a person's.
+- A stylus, mixed with a finger and a mouse in drawn order (test/stylus.mjs). It's Chromium's emulated one, and a real one hasn't been tried.
 - Looking back: that it changes no game, offer or star, that each mark and better throw is shown with its own throw and in the right words, and that "Try from here" cuts at the throw that's shown. Marks are also compared with a plain judge's, on random tangles (rules/marks.tests).
 - Links: how a name is spelled, that the link is the page's address with the tree that's showing, what opening one does to the rival, the game and the offer, when the words come and go, and that copying leaves you where you were. The test's browser refuses to copy through a port, so a real refusal, and selecting the link, have only been tried by hand.
 - Saving, and awarding stars. Games are reloaded at drawn moments, and three tabs take drawn steps, and open links, against a plain model of each one's game and offer. That "Duplicate tab" copies them is the browser's doing, and hasn't been tried.
@@ -163,6 +164,7 @@ A game is tested with the sound on, but no test hears it.
 | picture/ | The SVG drawings, where everything goes, and the animation of a throw |
 | play.stet | The game in progress, and all that can be done to it |
 | looking.stet | Which throw is being looked back at, and the marks that have arrived |
+| pointers.stet | Whether a stylus or the mouse was used last |
 | scrolling.stet | Keeping that throw in view in the list |
 | address.stet, copying.stet | The link in the page's address, and the port that copies one |
 | thinking.stet | The port that runs a search in a worker |

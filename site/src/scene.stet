@@ -8,6 +8,7 @@ import ./picture/preview { Changes, Trails }
 import ./picture/tags { Tag }
 import ./picture/wood { FallingLeaves, Wood }
 import ./play
+import ./pointers
 import ./rules/forecast { Forecast }
 import ./rules/rivals { Rival }
 import ./rules/shoes { Child }
@@ -61,7 +62,10 @@ fn mood_of(child: Child) -> Mood {
 
 type Press = aiming | click | second_tap
 
-table press_of(is_touch: Bool, is_aimed_at: Bool) -> Press {
+fn is_tap(event: PointerEvent) -> Bool { event.touch or event.pen }
+fn is_hover(event: PointerEvent) -> Bool { not is_tap(event) and not pointers.is_stylus_latest }
+
+table press_of(is_tapped: Bool, is_aimed_at: Bool) -> Press {
   _     | false => :aiming
   false | true  => :click
   true  | true  => :second_tap
@@ -73,8 +77,8 @@ view Fork(fork: Size, at: Point, load: Int) {
   live throw_here = if @is_aimed_at { play.aim } else { play.throw_to(fork) }
   live would_spill = @throw_here is some(throw) and not play.game.spills(throw).is_empty()
 
-  // A finger can't hover, so its first tap on a fork only aims. That's settled as a press begins,
-  // since the focus that it then brings aims too.
+  // A finger can't hover, and a stylus may not, so their first tap on a fork only aims. That's
+  // settled as a press begins, since the focus that it then brings aims too.
   var press = Press.click
 
   fn aim_or_throw() {
@@ -95,24 +99,28 @@ view Fork(fork: Size, at: Point, load: Int) {
     aria-label={words.fork_label(play.game, fork)}
     aria-current={play.hinted_throw?.fork == fork}
     aria-disabled={not @is_in_reach or not play.can_act}
-    on.pointerenter={if not event.touch { play.point_at(fork) }}
-    on.pointerleave={if not event.touch { play.point_away_from(fork) }}
+    on.pointerenter={if is_hover(event) { play.point_at(fork) }}
+    on.pointerleave={if is_hover(event) { play.point_away_from(fork) }}
     on.focus={play.point_at(fork)}
-    on.pointerdown={@press = press_of(event.touch, @is_aimed_at)}
+    on.pointerdown={@press = press_of(is_tap(event), @is_aimed_at)}
     on.click={finish_press()}
     on.keydown.enter={if not event.repeat { aim_or_throw() }}
     on.keydown.space.prevent={if not event.repeat { aim_or_throw() }}
   >
-    <rect class="target" x={at.x - 52.0} y={at.y - 36.0} width="104" height="112" rx="24"/>
-    if play.hinted_throw?.fork == fork { <circle class="beacon" cx={at.x} cy={at.y} r="50"/> }
-    <Tag
-      fork={fork}
-      at={at}
-      load={load}
-      limit={play.game.tree.forks[fork].limit}
-      is_in_reach={@is_in_reach}
-      ring={if @would_spill { :spills } else if @is_aimed_at { :aimed } else { :plain }}
-    />
+    // A mouse that takes over from a stylus is already here when it first moves. On the fork
+    // itself, this handler would make it hold on to a pressed pointer.
+    <g on.pointermove={if pointers.is_stylus_latest and not is_tap(event) { play.point_at(fork) }}>
+      <rect class="target" x={at.x - 52.0} y={at.y - 36.0} width="104" height="112" rx="24"/>
+      if play.hinted_throw?.fork == fork { <circle class="beacon" cx={at.x} cy={at.y} r="50"/> }
+      <Tag
+        fork={fork}
+        at={at}
+        load={load}
+        limit={play.game.tree.forks[fork].limit}
+        is_in_reach={@is_in_reach}
+        ring={if @would_spill { :spills } else if @is_aimed_at { :aimed } else { :plain }}
+      />
+    </g>
   </g>
 }
 
