@@ -37,7 +37,7 @@ main {
 }
 
 /* Here the panel has its full-size controls. */
-@media (min-width: 700px) and (min-height: 861px) {
+@media (width > 699px) and (height > 860px) {
   main { --panel-top: 14rem }
 }
 

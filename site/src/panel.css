@@ -105,6 +105,7 @@
   }
 }
 
+/* On its side, a phone's panel has less padding above the shoes. */
 @media (min-width: 640px) and (max-height: 480px) {
   .has-way-back .way-back, .is-over .look-back { top: 2px }
 }
