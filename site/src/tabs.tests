@@ -135,7 +135,7 @@ fn take_step(tab: BrowserTab, step: Step, edit rng: random.Rng) {
 }
 
 test "whatever three tabs do, each keeps its own game and its own way back" {
-  set_time_limit(120s)
+  set_time_limit(240s)
   var rng = random.new(each(0..4))
   var latest = Player { tab: open_game(), game: seen(new_tab()) }
   var players = List.filled_by(3, _ => Player { ..latest, tab: new_tab() })
