@@ -164,8 +164,8 @@ A game is tested with the sound on, but no test hears it.
 | picture/ | The SVG drawings, where everything goes, and the animation of a throw |
 | play.stet | The game in progress, and all that can be done to it |
 | looking.stet | Which throw is being looked back at, and the marks that have arrived |
-| pointers.stet | Whether a stylus or the mouse was used last |
 | scrolling.stet | Keeping that throw in view in the list |
+| pointers.stet | Whether a stylus or the mouse was used last |
 | address.stet, copying.stet | The link in the page's address, and the port that copies one |
 | thinking.stet | The port that runs a search in a worker |
 | words.stet | The sentences about a game |
