@@ -87,6 +87,11 @@ On a phone as small as 360 by 640, every fork, the mark, Previous and Next are i
 - A child has to throw if they can, even half of a pair. One who has nothing to throw misses their turn.
 - It's a draw if nobody can throw, or at dusk, after ten rounds.
 
+## Limits
+
+- A browser that's killed can lose about its last minute of throws and stars.
+- A rival waits for as long as the request for the worker's script is stalled.
+
 ## What's proved
 
 `stet prove` proves these for every tree and every game.
