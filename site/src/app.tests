@@ -1,6 +1,6 @@
-import test_tabs { css, role, wait }
+import test_tabs { css, open_tab, role, wait }
 import ./keys
-import ./helpers { first_loads, fork, hand, headline, loads, open_game, pick, throw }
+import ./helpers { first_loads, fork, hand, headline, loads, open_game, pick, reload, throw }
 
 with test_tabs
 
@@ -118,9 +118,10 @@ test "S goes round the shoes, H gives a hint, and U undoes" {
 }
 
 test "sound stays off after a reload, and a game plays to its end with it on" {
-  tab = open_game(against: "vs Pip ★")
-  tab.reload()
-  tab.set_frame_rate(10)
+  // This tab has the sound on, as a player's does at first.
+  tab = open_tab("/")
+  tab.click("Turn sound off")
+  reload(tab)
   tab.click("Turn sound on")
   helpers.win_by_hints(tab)
 }

@@ -1,6 +1,6 @@
 import test_tabs { becomes_true, css, role }
 import ./helpers {
-  choose, first_loads, headline, loads, open_game, open_orchard, throw, win_by_hints,
+  choose, first_loads, headline, loads, open_game, open_orchard, open_page, throw, win_by_hints,
 }
 
 with test_tabs
@@ -81,10 +81,10 @@ test "a saved game that's damaged is played as far as it makes sense" {
   throw(tab, "flip-flop", 'A')
   throw(tab, "flip-flop", 'B')
   saved = tab.stored(:local, "bout") else panic("the game wasn't saved")
-  damaged = helpers.open_saved(saved.replace(`"fork":1`, `"fork":99`))
+  damaged = open_page(stored: [(:local, "bout", saved.replace(`"fork":1`, `"fork":99`))])
   throw(damaged, "clog", 'B')
   expect loads(damaged) == "1/7 2/3 0/4 0/2 8/11 4/6 4/5 2/3 2/2"
-  expect loads(helpers.open_saved("nonsense")) == first_loads
+  expect loads(open_page(stored: [(:local, "bout", "nonsense")])) == first_loads
 }
 
 test "the orchard says how many throws each puzzle takes" {

@@ -1,6 +1,6 @@
 import test_tabs { BrowserTab, css, wait }
 import ./helpers {
-  choose, diary, first_loads, fork, headline, is_calm, loads, looked_at, open_game, open_link,
+  choose, diary, first_loads, fork, headline, is_calm, loads, looked_at, open_game, open_page,
   throw, way_back,
 }
 
@@ -21,7 +21,7 @@ test "a puzzle's link has its number and no rival, and the words soon go" with t
   choose(tab, "Bumper Crop")
   expect copy_from(tab) == "/?tree=6"
   wait(3s)
-  other = open_link(copy_from(tab), browser: "other")
+  other = open_page(copy_from(tab), browser: "other")
   expect other.is_visible("6. Bumper Crop") and other.value("Rival") == "pip"
   wait(3s)
   expect tab.is_visible("Link copied")
@@ -30,13 +30,10 @@ test "a puzzle's link has its number and no rival, and the words soon go" with t
 }
 
 test "a wild tree that was saved before there were links has one" with test_tabs {
-  link = copy_from(
-    helpers.open_saved(
-      `{"site":{"wild":{"species":"apple","pair_count":2,"seed":359803}},"rival":"mo","throws":[{"shoe":0,"fork":0}]}`
-    )
-  )
+  bout = `{"site":{"wild":{"species":"apple","pair_count":2,"seed":359803}},"rival":"mo","throws":[{"shoe":0,"fork":0}]}`
+  link = copy_from(open_page(stored: [(:local, "bout", bout)]))
   expect link == "/?tree=apple-359803"
-  other = open_link(link, browser: "other")
+  other = open_page(link, browser: "other")
   expect other.is_visible("A wild apple")
     and loads(other) == "3/5 2/6 3/4 2/3 15/18 5/8 5/6 2/4 3/3"
 }
@@ -45,7 +42,7 @@ test "each wild tree's link opens the same shoes and limits in another browser" 
   tab = open_game()
   for number in 0..6 {
     choose(tab, "A wild tree")
-    other = open_link(copy_from(tab), browser: "other {number}")
+    other = open_page(copy_from(tab), browser: "other {number}")
     for letter in "ABCDEFGHI".bytes {
       expect other.name_of(fork(letter)) == tab.name_of(fork(letter))
     }
@@ -55,7 +52,7 @@ test "each wild tree's link opens the same shoes and limits in another browser" 
 }
 
 test "a link is to the tree that's showing, whatever the address had" with test_tabs {
-  tab = open_link("/?tree=hawthorn-2005&from=chat#top")
+  tab = open_page("/?tree=hawthorn-2005&from=chat#top")
   expect copy_from(tab) == "/?tree=hawthorn-2005"
   choose(tab, "Blossom Time")
   expect not tab.is_visible("Link copied")
@@ -76,7 +73,7 @@ test "copying during a cascade, after it or while looking back leaves me where I
   expect diary(tab).size == 1 and diary(tab)[0].starts_with("Red’s skate lands on G.")
   tab.click("Look back")
   expect copy_from(tab) == "/?tree=1" and looked_at(tab) == "Throw 1 of 1"
-  other = open_link(copy_from(tab), browser: "other")
+  other = open_page(copy_from(tab), browser: "other")
   expect other.is_visible("1. Windfall") and diary(other).is_empty() and loads(other) == first_loads
 }
 
@@ -106,7 +103,7 @@ pub NoClipboard is Copier {
 
 test "a link that the browser won't copy is shown, until it's hidden or the tree changes"
     with test_tabs, Copier = NoClipboard {} {
-  tab = open_link("/?tree=hawthorn-2005&from=chat")
+  tab = open_page("/?tree=hawthorn-2005&from=chat")
   tab.click("Copy link")
   expect not tab.is_visible("Link copied")
   throw(tab, "flip-flop", 'A')

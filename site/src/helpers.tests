@@ -11,37 +11,47 @@
 //              \         |         /
 //                 B3 --- | --- A7
 import json
-import test_tabs { BrowserTab, becomes_true, css, open_blank_tab, open_tab }
+import test_tabs { BrowserTab, TabStorageArea, becomes_true, css, open_blank_tab }
 import ./rules/bout { Bout }
 
-// Every frame costs a test some time, so this asks for few. Sound would need Chromium.
-pub fn open_game(against: Str = "vs a friend") -> BrowserTab {
-  tab = open_link("/")
+pub data Screen { width: Int, height: Int, is_touched: Bool = true }
+
+pub const desktop = Screen { width: 1280, height: 800, is_touched: false }
+
+// Every frame costs a test some time, so a tab asks for few.
+const frame_rate = 10
+
+// A new tab, in a browser that has each `stored` text under its key. A browser that's named for the
+// first time has never played. The sound is off, since it would need Chromium.
+pub fn open_page(
+  address: Str = "/",
+  browser: Str = "tab",
+  screen: Screen? = none,
+  stored: [(TabStorageArea, Str, Str)] = [],
+) -> BrowserTab {
+  tab = open_blank_tab(browser: browser)
+  if screen is some(device) {
+    if device.is_touched { tab.add_touch_screen() }
+    tab.resize(device.width, device.height)
+  }
+
+  tab.store(:local, "muted", "true")
+  for (area, key, text) in stored { tab.store(area, key, text) }
+  tab.visit(address)
+  tab.set_frame_rate(frame_rate)
+  tab
+}
+
+// A new tab, in which a rival is then chosen from the list.
+pub fn open_game(against: Str = "vs a friend", screen: Screen? = none) -> BrowserTab {
+  tab = open_page(screen: screen)
   tab.type("Rival", against)
   tab
 }
 
-// A new tab, in a browser that has this text saved as its latest game.
-pub fn open_saved(bout: Str) -> BrowserTab {
-  tab = open_blank_tab()
-  tab.store(:local, "bout", bout)
-  tab.visit("/")
-  tab.set_frame_rate(10)
-  tab
-}
-
-// A new tab with this game, and the sound off.
-pub fn open_bout(bout: Bout) -> BrowserTab {
-  open_game().close()
-  open_saved(json.encode(bout))
-}
-
-// A new tab at this address. A browser that's named for the first time has never played.
-pub fn open_link(address: Str, browser: Str = "tab") -> BrowserTab {
-  tab = open_tab(address, browser: browser)
-  tab.set_frame_rate(10)
-  if tab.is_visible("Turn sound off") { tab.click("Turn sound off") }
-  tab
+// A new tab, in a browser that has this as its latest game.
+pub fn open_bout(bout: Bout, screen: Screen? = none) -> BrowserTab {
+  open_page(screen: screen, stored: [(:local, "bout", json.encode(bout))])
 }
 
 pub fn look_at(bout: Bout) -> BrowserTab {
@@ -52,7 +62,7 @@ pub fn look_at(bout: Bout) -> BrowserTab {
 
 pub fn reload(tab: BrowserTab) {
   tab.reload()
-  tab.set_frame_rate(10)
+  tab.set_frame_rate(frame_rate)
 }
 
 pub fn open_orchard(tab: BrowserTab) { tab.click(css(".choices button")) }

@@ -1,10 +1,10 @@
-import test_tabs { css, open_tab, wait }
-import ./helpers { diary, open_game, story, throw }
+import test_tabs { css, wait }
+import ./helpers { diary, open_game, open_page, story, throw }
 
 with test_tabs
 
 test "H gives a hint straight after a rival is chosen" {
-  tab = open_tab("/")
+  tab = open_page()
   tab.focus("Rival")
   if each(true, false) { tab.type("Rival", "vs Mo ★★") } else { tab.press("down") }
   tab.press("h")
@@ -14,7 +14,7 @@ test "H gives a hint straight after a rival is chosen" {
 }
 
 test "the arrow keys step through the whole list of rivals, with shortcuts between them" {
-  tab = open_tab("/")
+  tab = open_page()
   tab.focus("Rival")
   var rivals = List<Text>()
   for key in ["down", "down", "down", "up", "up", "up"] {

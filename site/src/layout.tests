@@ -1,9 +1,8 @@
 // What has to be in view, and readable, in windows of every size.
-import json
 import random
-import test_tabs { BoundingBox, BrowserTab, css, open_blank_tab }
+import test_tabs { BoundingBox, BrowserTab, css }
 import ./copying { Copier, NoClipboard }
-import ./helpers { choose, fork, headline, wait_for_calm, way_back }
+import ./helpers { Screen, choose, desktop, fork, headline, open_bout, wait_for_calm, way_back }
 import ./rules/bout { Bout, Site }
 import ./rules/deal { Deal }
 import ./rules/game { Outcome, Throw }
@@ -13,25 +12,10 @@ import ./rules/species { Species }
 
 with test_tabs
 
-data Screen { width: Int, height: Int, is_touched: Bool = true }
-
 const phones: List<Screen> = [
   Screen { width: 360, height: 640 },
   Screen { width: 390, height: 664 },
 ]
-
-const desktop = Screen { width: 1280, height: 800, is_touched: false }
-
-fn open_on(screen: Screen, bout: Bout = Bout { rival: none }) -> BrowserTab {
-  tab = open_blank_tab()
-  if screen.is_touched { tab.add_touch_screen() }
-  tab.resize(screen.width, screen.height)
-  tab.store(:local, "muted", "true")
-  tab.store(:local, "bout", json.encode(bout))
-  tab.visit("/")
-  tab.set_frame_rate(10)
-  tab
-}
 
 fn tap_to_aim(tab: BrowserTab, shoe: Str, letter: u8) {
   tab.tap(css(".hand button span", text: shoe))
@@ -50,7 +34,7 @@ fn is_in_view(tab: BrowserTab, screen: Screen, selector: Str) -> Bool {
 
 test "a phone shows the warning, the forks and the shoes together" {
   phone = each(phones)
-  tab = open_on(phone)
+  tab = open_bout(Bout { rival: none }, screen: phone)
   choose(tab, "Bumper Crop")
   tap_to_aim(tab, "skate", 'E')
   tab.tap(fork('E'))
@@ -83,7 +67,7 @@ test "half a laptop's screen, a phone on its side and a tablet show the warning 
     Screen { width: 717, height: 750 },
     Screen { width: 768, height: 954 },
   )
-  tab = open_on(screen, samples.bout_of(:windfall, [(:skate, 'G')]))
+  tab = open_bout(samples.bout_of(:windfall, [(:skate, 'G')]), screen: screen)
   forks = tab.bounding_boxes(css(".target"))
   aim(tab, screen, "skate", 'F')
   expect tab.texts(css(".stakes")) == ["Careful! This throw gives Red the win."]
@@ -94,7 +78,7 @@ test "half a laptop's screen, a phone on its side and a tablet show the warning 
 
 test "after a slip, a phone shows the way back, clear of all else" {
   phone = each(phones)
-  tab = open_on(phone, Bout { rival: none, throws: [Throw { shoe: 0, fork: 0 }] })
+  tab = open_bout(Bout { rival: none, throws: [Throw { shoe: 0, fork: 0 }] }, screen: phone)
   scene = tab.bounding_box(css(".scene"))
   tab.type("Rival", "vs Mo ★★")
   expect is_in_view(tab, phone, ".way-back") and tab.bounding_box(css(".scene")) == scene
@@ -132,7 +116,7 @@ test "on a phone, any tree shows any ending's sentence, and aiming moves and cov
   var rng = random.new(1)
   for puzzle in Puzzle.all {
     (bout, throw) = game_with(stakes, Bout { site: :puzzle(puzzle), rival: :wren }, edit rng)
-    tab = open_on(phone, bout)
+    tab = open_bout(bout, screen: phone)
     forks = tab.bounding_boxes(css(".target"))
     tap_to_aim(tab, bout.replay().1.shoes[throw.shoe].kind.label, u8(Int('A') + throw.fork))
     expect is_in_view(tab, phone, ".fork, .hand button") and is_in_view(tab, phone, ".stakes")
@@ -178,7 +162,7 @@ test "any window that's large enough shows any ending's sentence, with the forks
   (is_touched, stakes, has_link) = (each(true, false), each(Stakes.all), each(false, true))
   var rng = random.new(Int(stakes))
   (bout, throw) = game_with(stakes, oak, edit rng)
-  tab = open_on(Screen { ..desktop, is_touched }, bout)
+  tab = open_bout(bout, screen: Screen { ..desktop, is_touched })
 
   // A link to copy by hand takes up more room.
   if has_link { tab.click("Copy link") }
@@ -209,7 +193,7 @@ fn is_name_whole(tab: BrowserTab) -> Bool {
 }
 
 test "Grandfather Oak's name is shown whole" {
-  tab = open_on(desktop, Bout { site: :puzzle(:grandfather), rival: none })
+  tab = open_bout(Bout { site: :puzzle(:grandfather), rival: none }, screen: desktop)
   expect tab.is_visible("9. Grandfather Oak") and is_name_whole(tab)
 }
 
@@ -221,7 +205,7 @@ test "every tree's name is shown whole, on every screen" {
   set_time_limit(120s)
   screen = each(phones + [desktop])
   for site in Puzzle.all.map(puzzle => Site.puzzle(puzzle)) + wild_sites() {
-    tab = open_on(screen, Bout { site, rival: :wren })
+    tab = open_bout(Bout { site, rival: :wren }, screen: screen)
     expect is_name_whole(tab)
     tab.close()
   }
@@ -229,7 +213,7 @@ test "every tree's name is shown whole, on every screen" {
 
 // Red's flip-flop and Blue's clog are on B, and Red is aiming the skate at G.
 fn aim_at_the_oak() -> BrowserTab {
-  tab = open_on(desktop, Bout { site: :puzzle(:grandfather), rival: none })
+  tab = open_bout(Bout { site: :puzzle(:grandfather), rival: none }, screen: desktop)
   helpers.throw(tab, "flip-flop", 'B')
   helpers.throw(tab, "clog", 'B')
   helpers.pick(tab, "skate")
@@ -251,7 +235,8 @@ test "a dip's note reads as a load, and keeps off the next fork" {
 // Looks at the forecast of a skate at each fork in reach, on every puzzle.
 fn check_forecasts(screen: Screen, check: fn(BrowserTab)) {
   for puzzle in Puzzle.all {
-    (tab, game) = (open_on(screen, Bout { site: :puzzle(puzzle), rival: none }), puzzle.deal.game())
+    tab = open_bout(Bout { site: :puzzle(puzzle), rival: none }, screen: screen)
+    game = puzzle.deal.game()
     helpers.pick(tab, "skate")
     for number in 0..game.tree.forks.size {
       if not game.can_reach(number) { continue }
@@ -306,7 +291,7 @@ test "no forecast piles up its ghosts on the ground, or draws one off the screen
 
 // Looks back, and steps to the last throw by tapping one spot.
 fn step_through(screen: Screen, bout: Bout) {
-  tab = open_on(screen, bout)
+  tab = open_bout(bout, screen: screen)
   tab.tap("Look back")
   buttons = tab.bounding_boxes(css(".stepper button, .summary button"))
   _ = helpers.wait_for_marks(tab)
@@ -330,7 +315,7 @@ test "a phone shows the forks, the mark, Previous and Next together, and steppin
 }
 
 test "the longest count of throws fits between Previous and Next on a desktop" {
-  tab = open_on(desktop, samples.skates_until_dusk(:windfall, 'D'))
+  tab = open_bout(samples.skates_until_dusk(:windfall, 'D'), screen: desktop)
   tab.click("Look back")
   helpers.choose_throw(tab, 20)
   expect not tab.overflows_horizontally(css(".panel, .stepper h2, .actions"))
@@ -338,12 +323,8 @@ test "the longest count of throws fits between Previous and Next on a desktop" {
 
 test "on a phone, the tree comes back into view after a press that was scrolled to" {
   set_time_limit(120s)
-  phone = each(phones)
-  tab = open_on(phone, Bout {
-    ..samples.loss_to_wren(),
-    throws: samples.loss_to_wren().throws[..2],
-  })
-
+  (phone, lost) = (each(phones), samples.loss_to_wren())
+  tab = open_bout(Bout { ..lost, throws: lost.throws[..2] }, screen: phone)
   expect not is_in_view(tab, phone, ".look-back")
   for press in ["Look back", css(".diary li:last-child button"), "Done", "Look back"] {
     tab.tap(press)
@@ -358,7 +339,7 @@ test "on a phone, the tree comes back into view after a press that was scrolled 
 
 test "after a try, a phone shows the round as well as the way back, which then makes way for Next" {
   phone = each(phones)
-  tab = open_on(phone, samples.skates_until_dusk(:windfall, 'D'))
+  tab = open_bout(samples.skates_until_dusk(:windfall, 'D'), screen: phone)
   look_back = tab.bounding_box("Look back")
   expect look_back.y + look_back.height <= F64(phone.height)
   expect are_apart(tab.bounding_boxes(css(".look-back, .turn h2, .ending")))
@@ -376,7 +357,7 @@ const oak = Bout { site: :puzzle(:grandfather), rival: :wren }
 
 test "Copy link is in view, and its words move nothing and hide nothing" {
   screen = each(phones + [desktop])
-  tab = open_on(screen, oak)
+  tab = open_bout(oak, screen: screen)
   tab.visit(each("/", "/?tree=0"))
   parts = css(".masthead h1, .masthead button, select, .goal, .target, .hand button")
   before = tab.bounding_boxes(parts)
@@ -394,7 +375,7 @@ test "Copy link is in view, and its words move nothing and hide nothing" {
 test "a link to copy by hand is shown whole, with the forks and the shoes"
     with Copier = NoClipboard {} {
   screen = each(phones + [desktop])
-  tab = open_on(screen)
+  tab = open_bout(Bout { rival: none }, screen: screen)
   tab.visit("/?tree=oak-4294967288")
   tab.click("Copy link")
   expect tab.texts(css(".by-hand span")) == ["https://page.test/?tree=oak-4294967288"]

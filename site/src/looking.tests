@@ -1,7 +1,7 @@
-import test_tabs { BrowserTab, css, open_tab, wait }
+import test_tabs { BrowserTab, css, wait }
 import ./helpers {
-  choose, diary, choose_throw, forecast, fork, headline, look_at, looked_at, open_bout, open_game,
-  pick, reload, story, throw, wait_for_calm, way_back,
+  choose, choose_throw, diary, forecast, fork, headline, look_at, looked_at, open_bout, open_game,
+  open_page, pick, reload, story, wait_for_calm, way_back,
 }
 import ./rules/bout { Bout }
 import ./rules/samples { bout_of, bumper_bout, loss_to_wren }
@@ -132,11 +132,11 @@ test "no throw, hint or undo gets through, and Escape or a reload shows the game
 
 test "looking back saves nothing, so a new tab still has another tab's game" {
   tab = open_bout(bout_of(:windfall, [(:skate, 'G')]))
-  choose(open_tab("/"), "Blossom Time")
+  choose(open_page(), "Blossom Time")
   seat = tab.stored(:session, "seat")
   tab.click("Look back")
   for key in ["right", "left", "s", "h", "u", "escape"] { tab.press(key) }
-  expect open_tab("/").is_visible("2. Blossom Time")
+  expect open_page().is_visible("2. Blossom Time")
   expect seat is not none and tab.stored(:session, "seat") == seat
 }
 

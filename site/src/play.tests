@@ -1,7 +1,8 @@
 import test_tabs { BrowserTab, becomes_true, css, open_tab, wait }
 import ./keys
 import ./helpers {
-  choose, diary, first_loads, hand, headline, loads, open_game, read_hint, throw, wait_for_calm,
+  choose, diary, first_loads, hand, headline, loads, open_game, open_page, read_hint, throw,
+  wait_for_calm,
 }
 
 with test_tabs
@@ -174,7 +175,7 @@ test "U in a tab with nothing to undo leaves another tab's game saved" {
   throw(playing, "flip-flop", 'A')
   idle.press_in(helpers.fork('A'), "u")
   playing.reload()
-  for tab in [playing, open_tab("/")] {
+  for tab in [playing, open_page()] {
     expect diary(tab) == ["Red’s flip-flop lands on A. Nothing dips."]
   }
 }

@@ -2,8 +2,8 @@
 import random
 import test_tabs { BrowserTab, css, wait }
 import ./helpers {
-  choose, diary, fork, headline, is_calm, open_game, pick, reload, throw, throw_as_hinted, way_back,
-  windfall_stars,
+  choose, diary, fork, headline, is_calm, open_game, open_page, pick, reload, throw,
+  throw_as_hinted, way_back, windfall_stars,
 }
 
 with test_tabs
@@ -132,7 +132,7 @@ test "a win keeps its stars, however and whenever its cascade is cut short" {
     :reload => reload(tab)
     :new_tab => {
       tab.close()
-      tab = test_tabs.open_tab("/")
+      tab = open_page()
     }
     :new_tree => choose(tab, "A wild tree")
     :new_rival => tab.type("Rival", "vs Pip ★")

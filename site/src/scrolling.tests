@@ -1,5 +1,5 @@
 import test_tabs { BrowserTab, css, wait }
-import ./helpers { looked_at, open_bout, wait_for_marks }
+import ./helpers { Screen, desktop, looked_at, open_bout, wait_for_marks }
 import ./rules/bout { Bout }
 import ./rules/samples { bumper_bout, skates_until_dusk }
 
@@ -9,8 +9,7 @@ fn look_on_desktop(
   bout: Bout = skates_until_dusk(:windfall, 'D'),
   height: Int = 800,
 ) -> BrowserTab {
-  tab = open_bout(bout)
-  tab.resize(1280, height)
+  tab = open_bout(bout, screen: Screen { ..desktop, height })
   tab.click("Look back")
   tab
 }

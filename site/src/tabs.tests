@@ -1,28 +1,22 @@
 // Several tabs of one browser, each with a game of its own.
 import random
-import test_tabs { BrowserTab, becomes_true, css, open_tab }
+import test_tabs { BrowserTab, becomes_true, css }
 import ./helpers {
-  choose, diary, fork, headline, loads, open_game, open_link, reload, throw, way_back,
+  choose, diary, fork, headline, loads, open_game, open_page, reload, throw, way_back,
 }
 
 with test_tabs
 
-fn new_tab() -> BrowserTab {
-  tab = open_tab("/")
-  tab.set_frame_rate(10)
-  tab
-}
-
 test "each tab reloads to its own game, and a new one has the latest to change" {
   first = open_game()
   throw(first, "flip-flop", 'A')
-  second = new_tab()
+  second = open_page()
   expect diary(second) == ["Red’s flip-flop lands on A. Nothing dips."]
   choose(second, "Blossom Time")
   for tab in [second, first] { reload(tab) }
   expect first.is_visible("1. Windfall")
   expect diary(first) == ["Red’s flip-flop lands on A. Nothing dips."]
-  third = new_tab()
+  third = open_page()
   for tab in [second, third] {
     expect tab.is_visible("2. Blossom Time") and diary(tab).is_empty()
   }
@@ -31,7 +25,7 @@ test "each tab reloads to its own game, and a new one has the latest to change" 
 }
 
 test "a tab that has never been touched reloads to its own game too" {
-  idle = new_tab()
+  idle = open_page()
   throw(open_game(), "flip-flop", 'A')
   reload(idle)
   expect idle.value("Rival") == "pip" and diary(idle).is_empty()
@@ -42,14 +36,14 @@ fn leave_game_for_bumper(is_by_link: Bool) -> BrowserTab {
   yesterday = open_game()
   throw(yesterday, "flip-flop", 'A')
   yesterday.close()
-  tab = open_link(if is_by_link { "/?tree=6" } else { "/" })
+  tab = open_page(if is_by_link { "/?tree=6" } else { "/" })
   if not is_by_link { choose(tab, "Bumper Crop") }
   tab
 }
 
 test "a new tab still offers the game that was replaced in a tab that's closed" {
   leave_game_for_bumper(each(true, false)).close()
-  tab = new_tab()
+  tab = open_page()
   expect tab.is_visible("6. Bumper Crop") and diary(tab).is_empty()
   tab.click(way_back)
   expect tab.is_visible("1. Windfall") and tab.value("Rival") == "friend"
@@ -58,10 +52,10 @@ test "a new tab still offers the game that was replaced in a tab that's closed" 
 
 test "an offer that a new tab takes up is its own from then on" {
   linked = leave_game_for_bumper(true)
-  second = new_tab()
+  second = open_page()
   expect linked.is_visible(way_back) and second.is_visible(way_back)
   throw(second, "clog", 'A')
-  for tab in [second, new_tab()] {
+  for tab in [second, open_page()] {
     expect tab.is_visible("6. Bumper Crop") and diary(tab).size == 1
     expect not tab.is_visible(way_back)
   }
@@ -137,8 +131,8 @@ fn take_step(tab: BrowserTab, step: Step, edit rng: random.Rng) {
 test "whatever three tabs do, each keeps its own game and its own way back" {
   set_time_limit(240s)
   var rng = random.new(each(0..4))
-  var latest = Player { tab: open_game(), game: seen(new_tab()) }
-  var players = List.filled_by(3, _ => Player { ..latest, tab: new_tab() })
+  var latest = Player { tab: open_game(), game: seen(open_page()) }
+  var players = List.filled_by(3, _ => Player { ..latest, tab: open_page() })
   for _ in 0..50 {
     edit player = players[rng.below(players.size)]
     (tab, step) = (player.tab, steps[rng.below(steps.size)])
@@ -164,13 +158,13 @@ test "whatever three tabs do, each keeps its own game and its own way back" {
       }
       :go_back => player.game = player.offer.take() else before
       :look | :reload => {}
-      :reopen => player = Player { ..latest, tab: new_tab() }
+      :reopen => player = Player { ..latest, tab: open_page() }
       :open_link => {
-        plain = new_tab()
+        plain = open_page()
         is_replaced = latest.game.title != "6. Bumper Crop"
         is_offered = is_replaced and not latest.game.throws.is_empty() and not is_over(plain)
         plain.close()
-        player = Player { ..latest, tab: open_link("/?tree=6") }
+        player = Player { ..latest, tab: open_page("/?tree=6") }
         if is_replaced { player.game = seen(player.tab) }
         if is_offered { player.offer = player.offer else latest.game }
         latest = player
@@ -186,14 +180,9 @@ test "whatever three tabs do, each keeps its own game and its own way back" {
 }
 
 test "a game and stars that were saved before tabs had their own still open" {
-  tab = test_tabs.open_blank_tab()
-  tab.store(:local, "trophies", `{"won":[{"puzzle":"windfall","rival":"mo"}]}`)
-  tab.store(
-    :local,
-    "bout",
-    `{"site":{"wild":{"species":"maple","pair_count":2,"seed":639470}},"rival":null,"throws":[{"shoe":0,"fork":0}]}`,
-  )
-  tab.visit("/")
+  trophies = `{"won":[{"puzzle":"windfall","rival":"mo"}]}`
+  bout = `{"site":{"wild":{"species":"maple","pair_count":2,"seed":639470}},"rival":null,"throws":[{"shoe":0,"fork":0}]}`
+  tab = open_page(stored: [(:local, "trophies", trophies), (:local, "bout", bout)])
   expect seen(tab) == Seen {
     title: "A wild maple",
     rival: "friend",
@@ -206,13 +195,8 @@ test "a game and stars that were saved before tabs had their own still open" {
 }
 
 test "an offer that was saved before games could be cut back still opens" {
-  tab = test_tabs.open_blank_tab()
-  tab.store(
-    :session,
-    "seat",
-    `{"bout":{"site":{"puzzle":"blossom"},"rival":"mo","throws":[]},"replaced":{"site":{"puzzle":"windfall"},"rival":null,"throws":[{"shoe":0,"fork":0}]}}`,
-  )
-  tab.visit("/")
+  seat = `{"bout":{"site":{"puzzle":"blossom"},"rival":"mo","throws":[]},"replaced":{"site":{"puzzle":"windfall"},"rival":null,"throws":[{"shoe":0,"fork":0}]}}`
+  tab = open_page(stored: [(:session, "seat", seat)])
   expect tab.is_visible("2. Blossom Time")
   tab.click(way_back)
   expect tab.is_visible("1. Windfall")
@@ -221,6 +205,7 @@ test "an offer that was saved before games could be cut back still opens" {
 
 test "a game that an earlier version of the page saves since isn't given another game's offer" {
   leave_game_for_bumper(true).close()
-  tab = helpers.open_saved(`{"site":{"puzzle":"blossom"},"rival":"mo","throws":[]}`)
+  bout = `{"site":{"puzzle":"blossom"},"rival":"mo","throws":[]}`
+  tab = open_page(stored: [(:local, "bout", bout)])
   expect tab.is_visible("2. Blossom Time") and not tab.is_visible(way_back)
 }

@@ -1,7 +1,7 @@
 // Trying again from a throw that's looked back at.
-import test_tabs { BrowserTab, open_tab }
+import test_tabs { BrowserTab }
 import ./helpers {
-  choose, choose_throw, diary, headline, look_at, looked_at, reload, throw, way_back,
+  choose, choose_throw, diary, headline, look_at, looked_at, open_page, reload, throw, way_back,
   windfall_stars,
 }
 import ./rules/samples { bout_with_missed_turn, bumper_bout, loss_to_wren }
@@ -64,7 +64,7 @@ test "going back while looking back ends the looking" {
 
 test "a new tab carries on from the game that was cut back, and offers the whole of it" {
   try_from(look_at(bumper_bout()), 4)
-  tab = open_tab("/")
+  tab = open_page()
   expect diary(tab).size == 3
   tab.click(way_back)
   expect_whole_bumper_game(tab)

@@ -46,13 +46,13 @@ function connect(chromium) {
 }
 
 // Takes the steps in the one tab of a browser that has never played.
-export async function withTab({ width = 1280, height = 800, touch = false, textSize = 16, flags = [] }, steps) {
+export async function withTab({ width = 1280, height = 800, touch = false, textSize = 16 }, steps) {
   const server = await serve(), profile = await mkdtemp(join(tmpdir(), "shoes-"))
   const chromium = spawn(
     process.env.CHROME ?? process.env.CHROME_PATH ?? "chromium",
     [
       "--headless", "--no-sandbox", "--mute-audio", "--remote-debugging-pipe", `--user-data-dir=${profile}`,
-      `--blink-settings=defaultFontSize=${textSize}`, ...flags,
+      `--blink-settings=defaultFontSize=${textSize}`,
     ],
     { stdio: ["ignore", "ignore", "ignore", "pipe", "pipe"] },
   )
