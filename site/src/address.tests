@@ -1,17 +1,15 @@
 // Opening a link.
-import test_tabs { BrowserTab, becomes_true, css }
+import test_tabs { becomes_true, css }
 import ./helpers {
-  choose, diary, first_loads, fork, headline, loads, open_bout, open_game, open_page, reload, throw,
-  way_back,
+  choose, diary, first_loads, fork, headline, loads, open_bout, open_game, open_page, reload, tag,
+  throw, way_back,
 }
 import ./rules/bout { Bout }
-import ./rules/game { Throw }
+import ./rules/samples { bout_of }
 
 with test_tabs
 
 const dead_end = "That link doesn't lead to a tree."
-
-fn tag(tab: BrowserTab, letter: u8) -> Text { tab.texts(css(".load"))[Int(letter) - Int('A')] }
 
 test "a newcomer's link to a puzzle opens it against Pip, and a win there earns a star" {
   set_time_limit(120s)
@@ -86,7 +84,7 @@ test "a link is followed once, and leaves other tabs their games" {
 }
 
 // It's Pip's turn.
-const begun = Bout { throws: [Throw { shoe: 0, fork: 0 }] }
+const begun = Bout { ..bout_of(:windfall, [(:flip_flop, 'A')]), rival: :pip }
 
 test "a rival who was about to throw doesn't follow a link" {
   open_bout(begun).close()

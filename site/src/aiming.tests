@@ -1,23 +1,23 @@
 // Aiming and throwing, with the controls mixed in any order.
 import random
 import test_tabs { BrowserTab, css, wait }
-import ./helpers { diary, fork, open_game, story, wait_for_calm }
+import ./helpers { diary, fork, is_over, open_game, story, wait_for_calm }
 import ./keys
 
 with test_tabs
 
 // With only three forks, the mouse and the focus are often on the same one.
-const letters: List<u8> = ['A', 'D', 'F']
+const letters: List<Char> = ['A', 'D', 'F']
 
-fn focused_fork(tab: BrowserTab) -> u8? {
-  tab.texts(css(".fork:focus .letter")).first().map(letter => letter[0])
+fn focused_fork(tab: BrowserTab) -> Char? {
+  tab.texts(css(".fork:focus .letter")).first().map(letter => Char(letter[0]))
 }
 
-fn is_forecast(tab: BrowserTab, letter: u8) -> Bool {
-  story(tab).any(words => words.contains(" lands on {Char(letter)}."))
+fn is_forecast(tab: BrowserTab, letter: Char) -> Bool {
+  story(tab).any(words => words.contains(" lands on {letter}."))
 }
 
-fn expect_throw_only_if_forecast(tab: BrowserTab, letter: u8, press: fn()) {
+fn expect_throw_only_if_forecast(tab: BrowserTab, letter: Char, press: fn()) {
   (before, forecast) = (diary(tab), if is_forecast(tab, letter) { story(tab) } else { [] })
   press()
   wait_for_calm(tab)
@@ -30,7 +30,7 @@ type Step = hover | hover_away | focus | click | enter | space | next_shoe | hin
 test "a press on a fork makes the throw that's forecast there, or else only aims" {
   set_time_limit(120s)
   tab = open_game()
-  var rng = random.new(each(0..4)), hovered: u8? = none
+  var rng = random.new(each(0..4)), hovered: Char? = none
   tab.focus(fork('A'))
   for _ in 0..40 {
     letter = letters[rng.below(letters.size)]
@@ -62,7 +62,7 @@ test "a press on a fork makes the throw that's forecast there, or else only aims
       :undo => tab.press("u")
     }
 
-    if tab.count(css(".ending")) == 1 { tab.press("u") }
+    if is_over(tab) { tab.press("u") }
   }
 }
 
@@ -88,7 +88,7 @@ test "with the keys alone, the fork that has the focus is always forecast" {
     tab.press(presses[rng.below(presses.size)])
     wait(500ms)
     wait_for_calm(tab)
-    if tab.count(css(".ending")) == 1 { tab.click("Play again") }
+    if is_over(tab) { tab.click("Play again") }
     expect is_forecast(tab, focused_fork(tab) else continue)
   }
 }

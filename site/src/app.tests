@@ -152,7 +152,7 @@ test "holding Enter doesn't throw for the next child too" {
 test "a key that's held down does no more than one press of it" {
   key = each(keys.commands.map(command => Text(command.keys)) + ["enter", "space"])
   tab = open_game()
-  for letter in "AB".bytes { throw(tab, "flip-flop", letter) }
+  for letter in "AB".chars { throw(tab, "flip-flop", letter) }
   tab.focus(fork('C'))
   tab.key_down(key)
   wait(5s)

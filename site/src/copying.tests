@@ -43,7 +43,7 @@ test "each wild tree's link opens the same shoes and limits in another browser" 
   for number in 0..6 {
     choose(tab, "A wild tree")
     other = open_page(copy_from(tab), browser: "other {number}")
-    for letter in "ABCDEFGHI".bytes {
+    for letter in "ABCDEFGHI".chars {
       expect other.name_of(fork(letter)) == tab.name_of(fork(letter))
     }
 

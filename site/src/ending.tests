@@ -1,8 +1,9 @@
 import test_tabs { BrowserTab, css }
 import ./helpers { first_loads, headline, loads, open_bout, open_game, throw }
 import ./rules/bout { Bout }
-import ./rules/game { Throw }
 import ./rules/orchard { Puzzle }
+import ./rules/samples { bout_of, gift_to_red }
+import ./rules/shoes { Kind }
 
 with test_tabs
 
@@ -18,29 +19,21 @@ test "a throw that completes the other pair loses, and earns no star" {
   expect loads(tab) == first_loads
 }
 
-// Red's clog on G, and then Blue's skate on F, which completes Red's pair.
-const red_wins: List<Throw> = [Throw { shoe: 1, fork: 6 }, Throw { shoe: 7, fork: 5 }]
-
 test "beating a rival leads on to the next one, at the same tree" {
-  tab = open_bout(Bout { rival: :mo, throws: red_wins })
+  tab = open_bout(Bout { ..gift_to_red(), rival: :mo })
   tab.click("Try Wren here")
   expect tab.value("Rival") == "wren" and loads(tab) == first_loads
 }
 
 test "losing to a rival shows no prize, and offers no tougher one" {
-  tab = open_bout(Bout {
-    rival: :mo,
-    throws: [Throw { shoe: 2, fork: 4 }, Throw { shoe: 7, fork: 2 }],
-  })
-
+  tab = open_bout(Bout { ..bout_of(:windfall, [(:skate, 'E'), (:skate, 'C')]), rival: :mo })
   expect headline(tab) == "Mo wins!" and tab.count(css(".prize")) == 0
   expect tab.texts(css(".ending button")) == ["Play again", "Next tree"]
 }
 
 test "the sun sets on a draw after ten rounds" {
   // A skate falls straight back from D, and both children have been doing that for nine rounds.
-  throws = List.filled_by(18, turn => Throw { shoe: if turn % 2 == 0 { 2 } else { 7 }, fork: 3 })
-  tab = open_bout(Bout { rival: none, throws })
+  tab = open_bout(bout_of(:windfall, List.filled(18, (Kind.skate, 'D'))))
   throw(tab, "skate", 'D')
   expect tab.is_visible("Round 10 of 10")
   throw(tab, "skate", 'D')
@@ -51,7 +44,7 @@ test "the sun sets on a draw after ten rounds" {
 test "the end of a wild game leads on to another tree" {
   var seen = Set<Text>.of([first_loads])
   for _ in 0..2 {
-    tab = open_bout(Bout { site: :wild(Puzzle.windfall.deal), rival: none, throws: red_wins })
+    tab = open_bout(Bout { ..gift_to_red(), site: :wild(Puzzle.windfall.deal) })
     tab.click("Find a wild tree")
     expect headline(tab) == "Red’s throw"
     seen.add(loads(tab))

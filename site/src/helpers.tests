@@ -13,6 +13,7 @@
 import json
 import test_tabs { BrowserTab, TabStorageArea, becomes_true, css, open_blank_tab }
 import ./rules/bout { Bout }
+import ./rules/samples { fork_number }
 
 pub data Screen { width: Int, height: Int, is_touched: Bool = true }
 
@@ -79,11 +80,11 @@ pub fn windfall_stars(tab: BrowserTab) -> Text {
   stars
 }
 
-pub fn fork(letter: u8) -> Text { css("#fork-{Int(letter) - Int('A')}") }
+pub fn fork(letter: Char) -> Text { css("#fork-{fork_number(letter)}") }
 
 pub fn pick(tab: BrowserTab, shoe: Str) { tab.click(css(".hand button span", text: shoe)) }
 
-pub fn throw(tab: BrowserTab, shoe: Str, letter: u8) {
+pub fn throw(tab: BrowserTab, shoe: Str, letter: Char) {
   pick(tab, shoe)
   tab.click(fork(letter))
   wait_for_calm(tab)
@@ -93,8 +94,18 @@ pub fn is_calm(tab: BrowserTab) -> Bool { tab.attribute(css(".scene"), "aria-bus
 
 pub fn wait_for_calm(tab: BrowserTab) { expect becomes_true(30s, () => is_calm(tab)) }
 
+pub fn is_over(tab: BrowserTab) -> Bool { tab.count(css(".ending")) == 1 }
+
+// Waits until it's a person's throw, or the game is over.
+pub fn wait_for_turn(tab: BrowserTab) {
+  expect becomes_true(30s, () => tab.is_enabled("Hint") or is_over(tab))
+}
+
 // Each branch's load and limit, from A to the top.
 pub fn loads(tab: BrowserTab) -> Text { tab.texts(css(".load")).join(" ") }
+
+// One branch's load and limit.
+pub fn tag(tab: BrowserTab, letter: Char) -> Text { tab.texts(css(".load"))[fork_number(letter)] }
 
 pub const first_loads = "0/7 0/3 0/4 0/2 8/11 4/6 4/5 2/3 2/2"
 
@@ -130,8 +141,8 @@ pub fn throw_as_hinted(tab: BrowserTab) {
 
 pub fn win_by_hints(tab: BrowserTab) {
   loop {
-    expect becomes_true(30s, () => tab.is_enabled("Hint") or tab.count(css(".ending")) == 1)
-    if tab.count(css(".ending")) == 1 { break }
+    wait_for_turn(tab)
+    if is_over(tab) { break }
     throw_as_hinted(tab)
   }
 

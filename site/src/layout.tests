@@ -3,6 +3,7 @@ import random
 import test_tabs { BoundingBox, BrowserTab, css }
 import ./copying { Copier, NoClipboard }
 import ./helpers { Screen, choose, desktop, fork, headline, open_bout, wait_for_calm, way_back }
+import ./picture/tags
 import ./rules/bout { Bout, Site }
 import ./rules/deal { Deal }
 import ./rules/game { Outcome, Throw }
@@ -17,7 +18,7 @@ const phones: List<Screen> = [
   Screen { width: 390, height: 664 },
 ]
 
-fn tap_to_aim(tab: BrowserTab, shoe: Str, letter: u8) {
+fn tap_to_aim(tab: BrowserTab, shoe: Str, letter: Char) {
   tab.tap(css(".hand button span", text: shoe))
   tab.tap(fork(letter))
 }
@@ -50,7 +51,7 @@ test "a phone shows the warning, the forks and the shoes together" {
   expect headline(tab) == "Red wins!"
 }
 
-fn aim(tab: BrowserTab, screen: Screen, shoe: Str, letter: u8) {
+fn aim(tab: BrowserTab, screen: Screen, shoe: Str, letter: Char) {
   if screen.is_touched { return tap_to_aim(tab, shoe, letter) }
   helpers.pick(tab, shoe)
   tab.hover(fork(letter))
@@ -78,7 +79,7 @@ test "half a laptop's screen, a phone on its side and a tablet show the warning 
 
 test "after a slip, a phone shows the way back, clear of all else" {
   phone = each(phones)
-  tab = open_bout(Bout { rival: none, throws: [Throw { shoe: 0, fork: 0 }] }, screen: phone)
+  tab = open_bout(samples.bout_of(:windfall, [(:flip_flop, 'A')]), screen: phone)
   scene = tab.bounding_box(css(".scene"))
   tab.type("Rival", "vs Mo ★★")
   expect is_in_view(tab, phone, ".way-back") and tab.bounding_box(css(".scene")) == scene
@@ -118,7 +119,7 @@ test "on a phone, any tree shows any ending's sentence, and aiming moves and cov
     (bout, throw) = game_with(stakes, Bout { site: :puzzle(puzzle), rival: :wren }, edit rng)
     tab = open_bout(bout, screen: phone)
     forks = tab.bounding_boxes(css(".target"))
-    tap_to_aim(tab, bout.replay().1.shoes[throw.shoe].kind.label, u8(Int('A') + throw.fork))
+    tap_to_aim(tab, bout.replay().1.shoes[throw.shoe].kind.label, tags.letter(throw.fork))
     expect is_in_view(tab, phone, ".fork, .hand button") and is_in_view(tab, phone, ".stakes")
 
     // A hint has more to say.
@@ -173,7 +174,7 @@ test "any window that's large enough shows any ending's sentence, with the forks
   sizes = windows(edit rng)
   unaimed = sizes.map(size => forks_in(tab, size))
   tab.resize(desktop.width, desktop.height)
-  tab.focus(fork(u8(Int('A') + throw.fork)))
+  tab.focus(fork(tags.letter(throw.fork)))
   for i, (width, height) in sizes {
     forks = forks_in(tab, (width, height))
     expect forks == unaimed[i]
@@ -240,7 +241,7 @@ fn check_forecasts(screen: Screen, check: fn(BrowserTab)) {
     helpers.pick(tab, "skate")
     for number in 0..game.tree.forks.size {
       if not game.can_reach(number) { continue }
-      tab.focus(fork(u8(Int('A') + number)))
+      tab.focus(fork(tags.letter(number)))
       check(tab)
     }
 
@@ -256,8 +257,8 @@ test "no note hides a letter or a tag, or spills out of its own box" {
     expect not do_touch(notes, tab.bounding_boxes(css(".plate, .pin")))
 
     // A note sits on the ring round its own tag, and on no other.
-    tags = tab.bounding_boxes(css(".tag"))
-    expect notes.all(note => tags.count(tag => note.overlaps(tag)) == 1)
+    rings = tab.bounding_boxes(css(".tag"))
+    expect notes.all(note => rings.count(ring => note.overlaps(ring)) == 1)
   })
 }
 

@@ -1,25 +1,21 @@
 import test_tabs { BrowserTab, css, wait }
 import ./helpers {
   choose, choose_throw, diary, forecast, fork, headline, look_at, looked_at, open_bout, open_game,
-  open_page, pick, reload, story, wait_for_calm, way_back,
+  open_page, pick, reload, story, tag, wait_for_calm, way_back,
 }
+import ./picture/tags
 import ./rules/bout { Bout }
 import ./rules/samples { bout_of, bumper_bout, loss_to_wren }
 
 with test_tabs
 
-fn tags_a_and_e(tab: BrowserTab) -> (Text, Text) {
-  tags = tab.texts(css(".load"))
-  (tags[0], tags[4])
-}
-
 test "looking back steps through a finished game, stops at its ends, and returns to it" {
   tab = look_at(bumper_bout())
-  expect looked_at(tab) == "Throw 1 of 7" and tags_a_and_e(tab) == ("3/7", "15/19")
+  expect looked_at(tab) == "Throw 1 of 7" and tag(tab, 'A') == "3/7" and tag(tab, 'E') == "15/19"
   tab.fire_event("Previous", "click")
   expect looked_at(tab) == "Throw 1 of 7" and tab.is_disabled("Previous")
   for _ in 0..3 { tab.click("Next") }
-  expect looked_at(tab) == "Throw 4 of 7" and tags_a_and_e(tab) == ("7/7", "10/19")
+  expect looked_at(tab) == "Throw 4 of 7" and tag(tab, 'A') == "7/7" and tag(tab, 'E') == "10/19"
   expect story(tab)[0].starts_with("Blue’s skate lands on E.")
   tab.click("Previous")
   expect tab.texts(css(".diary [aria-current=true]"))[0].starts_with("Red’s clog lands on F.")
@@ -35,7 +31,7 @@ test "each throw is shown just as it was when it was aimed" {
   tab = open_bout(Bout { ..bumper_bout(), throws: [] })
   var aimed = List<List<Text>>()
   for turn in bumper_bout().replay().0 {
-    target = fork(u8(Int('A') + turn.throw.fork))
+    target = fork(tags.letter(turn.throw.fork))
     pick(tab, turn.game.shoes[turn.throw.shoe].kind.label)
     tab.hover(target)
     aimed.push(forecast(tab))
@@ -117,7 +113,7 @@ test "no throw, hint or undo gets through, and Escape or a reload shows the game
   expect helpers.wait_for_marks(tab) == ["Sure win in 3"] and tab.count(css(".slip")) == 0
   before = (tab.screen(), forecast(tab))
   expect looked_at(tab) == "Throw 1 of 1" and tab.is_disabled("Hint") and tab.is_disabled("Undo")
-  for letter in "AG".bytes {
+  for letter in "AG".chars {
     for _ in 0..2 { tab.fire_event(fork(letter), "click") }
     for key in ["enter", "space", "s", "h", "u"] { tab.press_in(fork(letter), key) }
   }

@@ -1,14 +1,14 @@
 import test_tabs { BrowserTab, becomes_true, css, open_tab, wait }
 import ./keys
 import ./helpers {
-  choose, diary, first_loads, hand, headline, loads, open_game, open_page, read_hint, throw,
-  wait_for_calm,
+  choose, diary, first_loads, hand, headline, is_over, loads, open_game, open_page, read_hint,
+  throw, wait_for_calm,
 }
 
 with test_tabs
 
 fn wait_for_reply(tab: BrowserTab) {
-  expect becomes_true(30s, () => diary(tab).size % 2 == 0 or tab.count(css(".round")) == 0)
+  expect becomes_true(30s, () => diary(tab).size % 2 == 0 or is_over(tab))
 }
 
 test "a first visit is against Pip, on your throw" {

@@ -2,7 +2,7 @@
 import random
 import test_tabs { BrowserTab, css, wait }
 import ./helpers {
-  choose, diary, fork, headline, is_calm, open_game, open_page, pick, reload, throw,
+  choose, diary, fork, headline, is_calm, is_over, open_game, open_page, pick, reload, throw,
   throw_as_hinted, way_back, windfall_stars,
 }
 
@@ -72,7 +72,7 @@ test "a rival replies once to a throw that was left in the air" {
 // Two throws between friends, and then a slip on the list of rivals and a change of tree.
 fn replace_a_game() -> BrowserTab {
   tab = open_game()
-  for letter in "AB".bytes { throw(tab, "flip-flop", letter) }
+  for letter in "AB".chars { throw(tab, "flip-flop", letter) }
   for _ in 0..2 { tab.press_in("Rival", "up") }
   expect tab.value("Rival") == "mo"
   choose(tab, "A wild tree")
@@ -112,7 +112,7 @@ test "a reload at any moment of a game keeps each throw that has left a hand, on
   tab = open_game(against: each("vs a friend", "vs Pip ★", "vs Wren ★★★"))
   var rng = random.new(each(0..3))
   choose(tab, "Leaning Thorn")
-  while tab.count(css(".ending")) == 0 {
+  while not is_over(tab) {
     if tab.is_enabled("Hint") { throw_as_hinted(tab) }
     wait(Duration.from_ms(rng.below(3000)))
     made = throws_made(tab)

@@ -1,9 +1,11 @@
 // Several tabs of one browser, each with a game of its own.
 import random
-import test_tabs { BrowserTab, becomes_true, css }
+import test_tabs { BrowserTab, css }
 import ./helpers {
-  choose, diary, fork, headline, loads, open_game, open_page, reload, throw, way_back,
+  choose, diary, fork, headline, is_over, loads, open_game, open_page, reload, throw, wait_for_turn,
+  way_back,
 }
+import ./picture/tags
 
 with test_tabs
 
@@ -97,14 +99,12 @@ type Step =
 // These are likelier than the rest, so that games get somewhere and offers are taken.
 const steps: List<Step> = [:throw, :throw, :throw, :throw, :go_back, :try_again] + Step.all
 
-fn is_over(tab: BrowserTab) -> Bool { tab.count(css(".ending")) == 1 }
-
 // Takes a step, and waits for any rival's reply.
 fn take_step(tab: BrowserTab, step: Step, edit rng: random.Rng) {
   match step {
     :throw => if not is_over(tab) {
       helpers.pick(tab, helpers.hand(tab).last() else panic("the thrower has a shoe"))
-      tab.click(fork(u8(Int('A') + rng.below(7))))
+      tab.click(fork(tags.letter(rng.below(7))))
     }
     :undo => tab.press_in(fork('A'), "u")
     :start_over => if tab.is_enabled("Start over") { tab.click("Start over") }
@@ -123,9 +123,7 @@ fn take_step(tab: BrowserTab, step: Step, edit rng: random.Rng) {
     :reopen | :open_link => tab.close()
   }
 
-  if step is not :reopen | :open_link {
-    expect becomes_true(60s, () => tab.is_enabled("Hint") or is_over(tab))
-  }
+  if step is not :reopen | :open_link { wait_for_turn(tab) }
 }
 
 test "whatever three tabs do, each keeps its own game and its own way back" {

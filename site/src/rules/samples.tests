@@ -47,9 +47,11 @@ pub fn played(puzzle: Puzzle, throws: [(Size, Size)]) -> Game {
   game
 }
 
+pub fn fork_number(letter: Char) -> Size { Int(letter) - Int('A') }
+
 // The thrower's first shoe of a kind, at the fork with this letter.
 pub fn throw_of(game: Game, kind: Kind, letter: Char) -> Throw {
-  fork = Int(letter) - Int('A')
+  fork = fork_number(letter)
   game.throws().first_where(throw => game.shoes[throw.shoe].kind == kind and throw.fork == fork)
     else panic("that throw isn't allowed")
 }
@@ -63,6 +65,9 @@ pub fn bout_of(puzzle: Puzzle, throws: [(Kind, Char)]) -> Bout {
 
   bout
 }
+
+// Blue's skate completes Red's pair.
+pub fn gift_to_red() -> Bout { bout_of(:windfall, [(:clog, 'G'), (:skate, 'F')]) }
 
 // Red misses a win with the first throw, and wins after Blue's slip at the fourth.
 pub fn bumper_bout() -> Bout {

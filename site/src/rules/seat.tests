@@ -1,5 +1,7 @@
-// Red's clog on G, and then Blue's skate on F, which completes Red's pair.
-const throws: List<Throw> = [Throw { shoe: 1, fork: 6 }, Throw { shoe: 7, fork: 5 }]
+import ./samples { bout_of, gift_to_red }
+
+// The second of these ends the game.
+const throws: List<Throw> = gift_to_red().throws
 
 test "only a game that has begun and isn't over is offered back" {
   bouts = List.filled_by(3, count => Bout { throws: throws[..count] })
@@ -25,7 +27,7 @@ test "a saved seat that would offer to replace a throw isn't read" {
   (begun, whole) = (Bout { throws: throws[..1] }, Bout { throws })
   expect is_read(Bout {}, begun) and is_read(begun, whole)
   expect not is_read(whole, begun)
-  expect not is_read(Bout { throws: [Throw { shoe: 0, fork: 0 }] }, whole)
+  expect not is_read(Bout { ..bout_of(:windfall, [(:flip_flop, 'A')]), rival: whole.rival }, whole)
   expect not is_read(Bout { ..begun, rival: :mo }, whole)
   expect not is_read(Bout { ..begun, site: :puzzle(:blossom) }, whole)
 }
