@@ -1,7 +1,9 @@
 // Aiming and throwing, with the controls mixed in any order.
 import random
 import test_tabs { BrowserTab, css, wait }
-import ./helpers { diary, fork, is_over, open_game, story, wait_for_calm }
+import ./helpers {
+  diary, first_loads, fork, headline, is_over, loads, open_game, pick, story, throw, wait_for_calm,
+}
 import ./keys
 
 with test_tabs
@@ -100,4 +102,56 @@ test "the Undo button leaves no forecast behind, not even a hint's" {
   expect story(tab).size == 1
   tab.click("Undo")
   expect story(tab).is_empty()
+}
+
+test "a finger's first tap on a fork aims, and its second throws" {
+  tab = open_game()
+  tab.tap(fork('A'))
+  tab.tap(fork('B'))
+  wait(2s)
+  expect story(tab) == ["Red’s flip-flop lands on B. Nothing dips."] and loads(tab) == first_loads
+  tab.tap(fork('B'))
+  wait_for_calm(tab)
+  expect loads(tab) == "0/7 1/3 0/4 0/2 8/11 4/6 4/5 2/3 2/2"
+
+  // The next child has to aim for themselves.
+  tab.tap(fork('B'))
+  wait(2s)
+  expect headline(tab) == "Blue’s throw"
+}
+
+test "the keyboard aims by the focus, and throws by Enter" {
+  tab = open_game()
+  tab.focus(fork('A'))
+  tab.press("tab")
+  expect story(tab) == ["Red’s flip-flop lands on B. Nothing dips."]
+  tab.press("enter")
+  wait_for_calm(tab)
+  expect loads(tab) == "0/7 1/3 0/4 0/2 8/11 4/6 4/5 2/3 2/2"
+}
+
+test "Enter doesn't throw at the last fork to be clicked while another is forecast" {
+  tab = open_game()
+  throw(tab, "clog", 'G')
+  throw(tab, "flip-flop", 'D')
+  tab.hover(fork('F'))
+  tab.press("s")
+  tab.press("s")
+  expect tab.is_visible("That’s a pair. This throw wins!")
+  tab.press("enter")
+  wait_for_calm(tab)
+  expect diary(tab).size == 2 and story(tab)[0].starts_with("Red’s skate lands on D.")
+}
+
+test "a click doesn't throw at the fork under a resting mouse while a hint is forecast" {
+  tab = open_game()
+  pick(tab, "clog")
+  tab.hover(fork('A'))
+  tab.press("h")
+  wait(1s)
+  expect story(tab)[0].starts_with("Red’s skate lands on F.")
+  tab.pointer_down()
+  tab.pointer_up()
+  wait_for_calm(tab)
+  expect diary(tab).is_empty() and story(tab) == ["Red’s skate lands on A. Nothing dips."]
 }

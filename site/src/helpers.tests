@@ -101,6 +101,10 @@ pub fn wait_for_turn(tab: BrowserTab) {
   expect becomes_true(30s, () => tab.is_enabled("Hint") or is_over(tab))
 }
 
+pub fn wait_for_reply(tab: BrowserTab) {
+  expect becomes_true(30s, () => diary(tab).size % 2 == 0 or is_over(tab))
+}
+
 // Each branch's load and limit, from A to the top.
 pub fn loads(tab: BrowserTab) -> Text { tab.texts(css(".load")).join(" ") }
 

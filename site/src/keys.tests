@@ -1,5 +1,5 @@
-import test_tabs { css, wait }
-import ./helpers { diary, open_game, open_page, story, throw }
+import test_tabs { css, role, wait }
+import ./helpers { diary, first_loads, fork, headline, loads, open_game, open_page, story, throw }
 
 with test_tabs
 
@@ -49,4 +49,53 @@ test "every shortcut works at every stop of the Tab key" {
   }
 
   expect stops.has("Rival") and stops.has("The throws so far")
+}
+
+test "the rules open and close, and the keys do nothing behind them" {
+  tab = open_game()
+  throw(tab, "flip-flop", 'A')
+  tab.click("How to play")
+  expect tab.has_text(role(:dialog), "The first matching pair on the ground wins.")
+  tab.press("u")
+  tab.press("escape")
+  expect tab.count(role(:dialog)) == 0 and headline(tab) == "Blue’s throw"
+}
+
+test "S goes round the shoes, H gives a hint, and U undoes" {
+  tab = open_game()
+  tab.focus(fork('A'))
+  for shoe in ["clog", "skate", "flip-flop"] {
+    tab.press("s")
+    expect tab.texts(css(".story")) == ["Red’s {shoe} lands on A. Nothing dips."]
+  }
+
+  tab.press("h")
+  wait(1s)
+  expect tab.is_visible("A sure win in 2 throws:")
+  throw(tab, "flip-flop", 'A')
+  tab.press("u")
+  expect loads(tab) == first_loads
+}
+
+test "holding Enter doesn't throw for the next child too" {
+  tab = open_game()
+  tab.focus(fork('A'))
+  tab.key_down("enter")
+  wait(2s)
+  tab.key_repeat("enter")
+  wait(2s)
+  expect headline(tab) == "Blue’s throw"
+}
+
+test "a key that's held down does no more than one press of it" {
+  key = each(commands.map(command => Text(command.keys)) + ["enter", "space"])
+  tab = open_game()
+  for letter in "AB".chars { throw(tab, "flip-flop", letter) }
+  tab.focus(fork('C'))
+  tab.key_down(key)
+  wait(5s)
+  after_one_press = tab.screen()
+  tab.key_repeat(key)
+  wait(5s)
+  expect tab.screen() == after_one_press
 }

@@ -2,7 +2,9 @@
 import random
 import test_tabs { BoundingBox, BrowserTab, css }
 import ./copying { Copier, NoClipboard }
-import ./helpers { Screen, choose, desktop, fork, headline, open_bout, wait_for_calm, way_back }
+import ./helpers {
+  Screen, choose, desktop, fork, headline, open_bout, open_game, wait_for_calm, way_back,
+}
 import ./picture/tags
 import ./rules/bout { Bout, Site }
 import ./rules/deal { Deal }
@@ -383,4 +385,12 @@ test "a link to copy by hand is shown whole, with the forks and the shoes"
   expect is_in_view(tab, screen, ".by-hand span, .fork, .hand button")
   expect not tab.overflows_horizontally(css("html, .by-hand, .by-hand span"))
   expect not do_touch(tab.bounding_boxes(css(".by-hand")), tab.bounding_boxes(css(".fork")))
+}
+
+test "the page fits a phone, with the whole tree and the shoes to throw in view" {
+  tab = open_game()
+  tab.resize(each(320, 390), 700)
+  expect not tab.overflows_horizontally(css("html"))
+  shoes = tab.bounding_box(css(".hand"))
+  expect shoes.y + shoes.height <= 700.0
 }

@@ -1,9 +1,9 @@
-// What's kept when a game is cut short.
+// What's saved, even when a game is cut short. tabs.tests has what several tabs do.
 import random
 import test_tabs { BrowserTab, css, wait }
 import ./helpers {
-  choose, diary, fork, headline, is_calm, is_over, open_game, open_page, pick, reload, throw,
-  throw_as_hinted, way_back, windfall_stars,
+  choose, diary, first_loads, fork, headline, is_calm, is_over, loads, open_game, open_orchard,
+  open_page, pick, reload, throw, throw_as_hinted, way_back, win_by_hints, windfall_stars,
 }
 
 with test_tabs
@@ -153,4 +153,36 @@ test "nothing gives away the ending until its cascade is over" {
 
   expect headline(tab) == "You win!" and diary(tab).size == 3
   expect tab.count(css(".ending, .sparkle, .mood-cheering, .mood-glum")) == 5
+}
+
+test "a win earns stars that outlast a reload, and leads on to the next tree" {
+  tab = open_game(against: "vs Mo ★★")
+  win_by_hints(tab)
+  expect tab.texts(css(".ending p")) == ["★★", "You walk home in a matching pair."]
+  expect tab.is_visible("Try Wren here")
+  tab.click("Next tree")
+  tab.reload()
+  expect tab.is_visible("2. Blossom Time") and tab.value("Rival") == "mo"
+  open_orchard(tab)
+  expect tab.texts(css(".stars")) == ["★★☆"] + List<Text>.filled(8, "☆☆☆")
+}
+
+test "a game on a wild tree carries on after a reload" {
+  tab = open_game()
+  choose(tab, "A wild tree")
+  throw(tab, "flip-flop", 'A')
+  before = loads(tab)
+  tab.reload()
+  expect loads(tab) == before and before != first_loads and headline(tab) == "Blue’s throw"
+}
+
+test "a saved game that's damaged is played as far as it makes sense" {
+  tab = open_game()
+  throw(tab, "flip-flop", 'A')
+  throw(tab, "flip-flop", 'B')
+  saved = tab.stored(:local, "bout") else panic("the game wasn't saved")
+  damaged = open_page(stored: [(:local, "bout", saved.replace(`"fork":1`, `"fork":99`))])
+  throw(damaged, "clog", 'B')
+  expect loads(damaged) == "1/7 2/3 0/4 0/2 8/11 4/6 4/5 2/3 2/2"
+  expect loads(open_page(stored: [(:local, "bout", "nonsense")])) == first_loads
 }

@@ -1,7 +1,5 @@
 import test_tabs { BrowserTab, css, wait }
-import ./helpers {
-  diary, first_loads, fork, headline, loads, open_game, pick, story, throw, wait_for_calm,
-}
+import ./helpers { first_loads, fork, headline, loads, open_game, pick, story, throw }
 import ./picture/tags
 
 with test_tabs
@@ -64,58 +62,6 @@ test "the forecast says when a throw wins, and when it would hand over the win" 
   ]
 }
 
-test "a finger's first tap on a fork aims, and its second throws" {
-  tab = open_game()
-  tab.tap(fork('A'))
-  tab.tap(fork('B'))
-  wait(2s)
-  expect story(tab) == ["Red’s flip-flop lands on B. Nothing dips."] and loads(tab) == first_loads
-  tab.tap(fork('B'))
-  wait_for_calm(tab)
-  expect loads(tab) == "0/7 1/3 0/4 0/2 8/11 4/6 4/5 2/3 2/2"
-
-  // The next child has to aim for themselves.
-  tab.tap(fork('B'))
-  wait(2s)
-  expect headline(tab) == "Blue’s throw"
-}
-
-test "the keyboard aims by the focus, and throws by Enter" {
-  tab = open_game()
-  tab.focus(fork('A'))
-  tab.press("tab")
-  expect story(tab) == ["Red’s flip-flop lands on B. Nothing dips."]
-  tab.press("enter")
-  wait_for_calm(tab)
-  expect loads(tab) == "0/7 1/3 0/4 0/2 8/11 4/6 4/5 2/3 2/2"
-}
-
-test "Enter doesn't throw at the last fork to be clicked while another is forecast" {
-  tab = open_game()
-  throw(tab, "clog", 'G')
-  throw(tab, "flip-flop", 'D')
-  tab.hover(fork('F'))
-  tab.press("s")
-  tab.press("s")
-  expect tab.is_visible("That’s a pair. This throw wins!")
-  tab.press("enter")
-  wait_for_calm(tab)
-  expect diary(tab).size == 2 and story(tab)[0].starts_with("Red’s skate lands on D.")
-}
-
-test "a click doesn't throw at the fork under a resting mouse while a hint is forecast" {
-  tab = open_game()
-  pick(tab, "clog")
-  tab.hover(fork('A'))
-  tab.press("h")
-  wait(1s)
-  expect story(tab)[0].starts_with("Red’s skate lands on F.")
-  tab.pointer_down()
-  tab.pointer_up()
-  wait_for_calm(tab)
-  expect diary(tab).is_empty() and story(tab) == ["Red’s skate lands on A. Nothing dips."]
-}
-
 test "a shoe can be picked from the thrower's blanket, and not from the other" {
   tab = open_game()
   tab.click(css("#shoe-2"))
@@ -174,4 +120,20 @@ test "the tags mark what's out of reach, what's full and what's overloaded" {
   tab.click(fork('G'))
   wait(1200ms)
   expect tab.texts(css(".over .letter")) == ["G"]
+}
+
+test "the first tree has a trunk and nine branches" { expect open_game().count(css(".bark")) == 10 }
+
+test "every shoe is drawn with its weight, and leaves a gap on its blanket when it's away" {
+  tab = open_game()
+  expect tab.texts(css(".scene .weight")) == ["1", "2", "4", "2", "2", "1", "2", "4", "2", "2"]
+  expect tab.count(css(".lace")) == 4 and tab.count(css(".gap")) == 5
+}
+
+test "a fork that's out of reach says so, and takes no shoe" {
+  tab = open_game()
+  expect tab.name_of(fork('H'))
+    == "Fork H, growing from F, bears 2 of 3, holds a blue sneaker, out of reach"
+  tab.fire_event(fork('H'), "click")
+  expect loads(tab) == first_loads and headline(tab) == "Red’s throw"
 }

@@ -1,10 +1,11 @@
 // Several tabs of one browser, each with a game of its own.
 import random
-import test_tabs { BrowserTab, css }
+import test_tabs { BrowserTab, css, wait }
 import ./helpers {
-  choose, diary, fork, headline, is_over, loads, open_game, open_page, reload, throw, wait_for_turn,
-  way_back,
+  choose, diary, fork, headline, is_over, loads, open_game, open_orchard, open_page, reload, throw,
+  wait_for_turn, way_back, win_by_hints,
 }
+import ./keys
 import ./picture/tags
 
 with test_tabs
@@ -206,4 +207,38 @@ test "a game that an earlier version of the page saves since isn't given another
   bout = `{"site":{"puzzle":"blossom"},"rival":"mo","throws":[]}`
   tab = open_page(stored: [(:local, "bout", bout)])
   expect tab.is_visible("2. Blossom Time") and not tab.is_visible(way_back)
+}
+
+test "two tabs that win at the same time both keep their stars" {
+  set_time_limit(120s)
+  (left, right) = (open_game(against: "vs Pip ★"), open_game(against: "vs Mo ★★"))
+  choose(right, "Blossom Time")
+  for tab in [left, right] { helpers.throw_as_hinted(tab) }
+  for tab in [left, right] { win_by_hints(tab) }
+  open_orchard(left)
+  expect left.texts(css(".stars"))[..3] == ["★☆☆", "★★☆", "☆☆☆"]
+}
+
+test "U in a tab with nothing to undo leaves another tab's game saved" {
+  (playing, idle) = (open_game(), open_game())
+  throw(playing, "flip-flop", 'A')
+  idle.press_in(helpers.fork('A'), "u")
+  playing.reload()
+  for tab in [playing, open_page()] {
+    expect diary(tab) == ["Red’s flip-flop lands on A. Nothing dips."]
+  }
+}
+
+test "no key or tool that leaves a tab's game as it was replaces the saved one" {
+  (playing, idle) = (open_game(), open_game())
+  throw(playing, "flip-flop", 'A')
+  saved = playing.stored(:local, "bout")
+  for command in keys.commands { idle.press_in(helpers.fork('B'), command.keys) }
+  for tool in idle.texts(css(".tools button")) {
+    if idle.is_enabled(tool) { idle.click(tool) }
+  }
+
+  choose(idle, "Windfall")
+  wait(5s)
+  expect diary(idle).is_empty() and idle.stored(:local, "bout") == saved
 }
