@@ -2,7 +2,7 @@
 // The browser's Back and Forward buttons, which can bring a page back just as it was left.
 import assert from "node:assert/strict"
 import { test } from "node:test"
-import { draws, fork, sleep, withTab } from "./support/chromium.mjs"
+import { draws, fork, shoe, sleep, withTab } from "./support/chromium.mjs"
 
 const wayBack = "Back to last game"
 
@@ -62,6 +62,28 @@ test("a rival who was about to throw doesn't replace the game after Back", () =>
   assert.deepEqual(await seen(tab), blossom)
   await tab.click(".way-back")
   assert.deepEqual(await seen(tab), windfall)
+}))
+
+test("a rival replies once to a throw whose cascade was left for another page", () => withTab({}, async tab => {
+  await tab.visit("/")
+  await tab.playAgainst("mo")
+  await markPage(tab)
+  await tab.click(shoe("clog"))
+  await tab.click(fork("G"))
+  assert.deepEqual(await tab.texts(".diary li"), [])
+  await tab.visit("/elsewhere")
+  await tab.go(-1)
+  assert(await isKept(tab))
+  await tab.until(() => document.querySelectorAll(".diary li").length === 2)
+
+  // This is time enough for a second reply to have left the hand.
+  await sleep(3000)
+  await tab.calm()
+  const { throws, offer } = await seen(tab)
+  assert.deepEqual(await tab.texts(".turn h2"), ["Your throw"])
+  assert.deepEqual([throws.length, offer], [2, []])
+  assert.match(throws[0], /^Mo’s /)
+  assert.match(throws[1], /^Your clog lands on G\./)
 }))
 
 // All that's saved for this tab and for every other, the stars included.

@@ -2,7 +2,8 @@
 import random
 import test_tabs { BrowserTab, css, wait }
 import ./helpers {
-  diary, first_loads, fork, headline, is_over, loads, open_game, pick, story, throw, wait_for_calm,
+  Screen, desktop, diary, first_loads, fork, headline, is_over, loads, open_game, pick, read_hint,
+  story, tap_to_aim, throw, wait_for_calm,
 }
 import ./keys
 
@@ -154,4 +155,26 @@ test "a click doesn't throw at the fork under a resting mouse while a hint is fo
   tab.pointer_up()
   wait_for_calm(tab)
   expect diary(tab).is_empty() and story(tab) == ["Red’s skate lands on A. Nothing dips."]
+}
+
+test "on a touch screen, the Throw button makes the aimed throw, and leaves no forecast" {
+  tab = open_game(screen: Screen { width: 390, height: 664 })
+  tap_to_aim(tab, "clog", 'G')
+  tab.tap("Throw")
+  wait_for_calm(tab)
+  expect headline(tab) == "Blue’s throw" and story(tab).is_empty()
+  expect tab.count(css(".change, .trail")) == 0
+  expect diary(tab)
+    == ["Red’s clog lands on G. Branch G dips, then B. Red gets back a clog and a sneaker."]
+}
+
+test "with only a mouse, there's a Throw button just for a hint" {
+  tab = open_game(screen: desktop)
+  tab.hover(fork('A'))
+  expect story(tab) == ["Red’s flip-flop lands on A. Nothing dips."] and not tab.is_visible("Throw")
+  _ = read_hint(tab)
+  tab.click("Throw")
+  wait_for_calm(tab)
+  expect headline(tab) == "Blue’s throw" and diary(tab).size == 1
+  expect diary(tab)[0].starts_with("Red’s skate lands on F.")
 }

@@ -1,5 +1,8 @@
 import test_tabs { BrowserTab, css }
-import ./helpers { first_loads, headline, loads, open_bout, open_game, throw }
+import ./helpers {
+  choose, diary, first_loads, fork, headline, loads, open_bout, open_game, pick, throw, way_back,
+  win_by_hints,
+}
 import ./rules/bout { Bout }
 import ./rules/orchard { Puzzle }
 import ./rules/samples { bout_of, gift_to_red }
@@ -17,6 +20,48 @@ test "a throw that completes the other pair loses, and earns no star" {
   expect tab.count(css(".sparkle")) == 2 and tab.count(css(".prize")) == 0
   tab.click("Play again")
   expect loads(tab) == first_loads
+}
+
+// Throws the skate at E, and gives the sentence that was shown as it was aimed.
+fn end_with_skate(tab: BrowserTab) -> List<Text> {
+  pick(tab, "skate")
+  tab.hover(fork('E'))
+  stakes = tab.texts(css(".stakes"))
+  throw(tab, "skate", 'E')
+  stakes
+}
+
+test "a spill that completes both pairs is warned of, and goes against the thrower" {
+  tab = open_game()
+  throw(tab, "clog", 'B')
+  throw(tab, "skate", 'A')
+  expect end_with_skate(tab) == ["Careful! This throw gives Blue the win."]
+  expect headline(tab) == "Blue wins!"
+  expect verdict(tab) == "Both pairs landed together, and that goes against the thrower."
+}
+
+test "a cascade that completes both pairs is won by the one that lands first" {
+  tab = open_game()
+  throw(tab, "clog", 'B')
+  throw(tab, "skate", 'F')
+  throw(tab, "skate", 'E')
+  expect end_with_skate(tab) == ["That’s a pair. This throw wins!"]
+  expect headline(tab) == "Blue wins!"
+  expect verdict(tab) == "Blue’s pair landed just before the other."
+}
+
+test "beating Wren at the last puzzle leads on only to a wild tree" {
+  set_time_limit(120s)
+  tab = open_game(against: "vs Wren ★★★")
+  choose(tab, "Grandfather Oak")
+  win_by_hints(tab)
+  expect diary(tab).count(told => told.starts_with("Your ")) == 4
+  expect tab.texts(css(".prize")) == ["★★★"]
+  expect tab.texts(css(".ending button")) == ["Find a wild tree"]
+  tab.click("Find a wild tree")
+  expect tab.texts(css(".choices button"))[0].starts_with("A wild ")
+    and tab.value("Rival") == "wren"
+  expect headline(tab) == "Your throw" and diary(tab).is_empty() and not tab.is_visible(way_back)
 }
 
 test "beating a rival leads on to the next one, at the same tree" {

@@ -84,6 +84,11 @@ pub fn fork(letter: Char) -> Text { css("#fork-{fork_number(letter)}") }
 
 pub fn pick(tab: BrowserTab, shoe: Str) { tab.click(css(".hand button span", text: shoe)) }
 
+pub fn tap_to_aim(tab: BrowserTab, shoe: Str, letter: Char) {
+  tab.tap(css(".hand button span", text: shoe))
+  tab.tap(fork(letter))
+}
+
 pub fn throw(tab: BrowserTab, shoe: Str, letter: Char) {
   pick(tab, shoe)
   tab.click(fork(letter))

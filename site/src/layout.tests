@@ -3,7 +3,8 @@ import random
 import test_tabs { BoundingBox, BrowserTab, css }
 import ./copying { Copier, NoClipboard }
 import ./helpers {
-  Screen, choose, desktop, fork, headline, open_bout, open_game, wait_for_calm, way_back,
+  Screen, choose, desktop, diary, fork, headline, open_bout, open_game, tap_to_aim, wait_for_calm,
+  way_back,
 }
 import ./picture/tags
 import ./rules/bout { Bout, Site }
@@ -19,11 +20,6 @@ const phones: List<Screen> = [
   Screen { width: 360, height: 640 },
   Screen { width: 390, height: 664 },
 ]
-
-fn tap_to_aim(tab: BrowserTab, shoe: Str, letter: Char) {
-  tab.tap(css(".hand button span", text: shoe))
-  tab.tap(fork(letter))
-}
 
 // Whether all of each match shows, with the page at its top.
 fn is_in_view(tab: BrowserTab, screen: Screen, selector: Str) -> Bool {
@@ -90,6 +86,21 @@ test "after a slip, a phone shows the way back, clear of all else" {
     .any(box => box.overlaps(offer))
   tab.tap(way_back)
   expect headline(tab) == "Blue’s throw"
+}
+
+test "a phone on its side shows the offer beside the headline, clear of all else" {
+  screen = Screen { width: 667, height: 375 }
+  tab = open_game(screen: screen)
+  tap_to_aim(tab, "flip-flop", 'A')
+  tab.tap(fork('A'))
+  wait_for_calm(tab)
+  tab.type("Rival", "vs Mo ★★")
+  expect headline(tab) == "Your throw" and is_in_view(tab, screen, ".way-back")
+  (button, words) = (tab.bounding_box(way_back), tab.bounding_box(css(".turn h2")))
+  expect button.x >= words.x + words.width and button.y < bottom(words) and words.y < bottom(button)
+  expect not do_touch([button], tab.bounding_boxes(css(".turn h2, .round, .hand button")))
+  tab.tap(way_back)
+  expect headline(tab) == "Blue’s throw" and diary(tab).size == 1
 }
 
 type Stakes = win | loss | draw

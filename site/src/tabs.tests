@@ -202,6 +202,24 @@ test "an offer that was saved before games could be cut back still opens" {
     and diary(tab) == ["Red’s flip-flop lands on A. Nothing dips."]
 }
 
+const saved_bumper = `{"site":{"puzzle":"bumper"},"rival":null,"throws":[]}`
+const saved_offer = `{"bout":{"site":{"puzzle":"bumper"},"rival":null,"throws":[]},"replaced":{"site":{"puzzle":"windfall"},"rival":null,"throws":[{"shoe":0,"fork":0}]}}`
+
+test "a game and its offer are saved under these keys and fields" {
+  tab = leave_game_for_bumper(false)
+  expect tab.stored(:local, "bout") == saved_bumper
+  expect tab.stored(:local, "latest_seat") == saved_offer
+  expect tab.stored(:session, "seat") == saved_offer
+}
+
+test "a new tab takes up a game and an offer that were saved in that way" {
+  tab = open_page(stored: [(:local, "bout", saved_bumper), (:local, "latest_seat", saved_offer)])
+  expect tab.is_visible("6. Bumper Crop") and diary(tab).is_empty()
+  tab.click(way_back)
+  expect tab.is_visible("1. Windfall") and tab.value("Rival") == "friend"
+  expect headline(tab) == "Blue’s throw"
+}
+
 test "a game that an earlier version of the page saves since isn't given another game's offer" {
   leave_game_for_bumper(true).close()
   bout = `{"site":{"puzzle":"blossom"},"rival":"mo","throws":[]}`
