@@ -4,7 +4,7 @@ import assert from "node:assert/strict"
 import { test } from "node:test"
 import { draws, fork, shoe, sleep, withTab } from "./support/chromium.mjs"
 
-const wayBack = "Back to last game"
+const offerButton = "Back to last game"
 
 // A game and its offer, as a player can tell them from any other.
 async function seen(tab) {
@@ -13,7 +13,7 @@ async function seen(tab) {
     rival: await tab.run(() => document.querySelector("select").value),
     throws: await tab.run(() =>
       [...document.querySelectorAll(".diary li")].map(it => it.innerText.split("\n")[0])),
-    offer: await tab.texts(".way-back"),
+    offer: await tab.texts(".offer"),
   }
 }
 
@@ -28,7 +28,7 @@ for (const addresses of [["/?tree=6"], ["/elsewhere", "/"]]) {
     await tab.throw("flip-flop", "A")
     await markPage(tab)
     for (const address of addresses) await tab.visit(address)
-    if (addresses.length === 1) await tab.click(".way-back")
+    if (addresses.length === 1) await tab.click(".offer")
     await tab.throw("flip-flop", "B")
     await tab.throw("clog", "A")
     await tab.throw("clog", "A")
@@ -56,11 +56,11 @@ test("a rival who was about to throw doesn't replace the game after Back", () =>
   await tab.go(-2)
   assert(await isKept(tab))
   await sleep(10_000)
-  const blossom = { title: "2. Blossom Time", rival: "wren", throws: [], offer: [wayBack] }
+  const blossom = { title: "2. Blossom Time", rival: "wren", throws: [], offer: [offerButton] }
   assert.deepEqual(await seen(tab), blossom)
   await tab.reload()
   assert.deepEqual(await seen(tab), blossom)
-  await tab.click(".way-back")
+  await tab.click(".offer")
   assert.deepEqual(await seen(tab), windfall)
 }))
 

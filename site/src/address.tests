@@ -1,8 +1,8 @@
 // Opening a link.
 import test_tabs { becomes_true, css }
 import ./helpers {
-  choose, diary, first_loads, fork, headline, loads, open_bout, open_game, open_page, reload, tag,
-  throw, way_back,
+  choose, diary, first_loads, fork, headline, loads, offer_button, open_bout, open_game, open_page,
+  reload, tag, throw,
 }
 import ./rules/bout { Bout }
 import ./rules/samples { bout_of }
@@ -17,7 +17,7 @@ test "a newcomer's link to a puzzle opens it against Pip, and a win there earns 
   expect tab.is_visible("6. Bumper Crop") and tab.value("Rival") == "pip"
   expect headline(tab) == "Your throw" and tab.is_visible("Round 1 of 10")
   expect tag(tab, 'A') == "3/7" and tag(tab, 'E') == "15/19"
-  expect not tab.is_visible(dead_end) and not tab.is_visible(way_back)
+  expect not tab.is_visible(dead_end) and not tab.is_visible(offer_button)
   helpers.win_by_hints(tab)
   helpers.open_orchard(tab)
   expect tab.texts(css(".stars"))
@@ -50,10 +50,10 @@ test "a link offers back the game that it replaces, even after a second link" {
   tab = if each(true, false) { first } else { test_tabs.open_blank_tab() }
   for address in ["/?tree=6", "/?tree=hawthorn-2005"] {
     tab.visit(address)
-    expect diary(tab).is_empty() and tab.is_visible(way_back)
+    expect diary(tab).is_empty() and tab.is_visible(offer_button)
   }
 
-  tab.click(way_back)
+  tab.click(offer_button)
   reload(tab)
   expect tab.is_visible("1. Windfall")
   expect diary(tab) == ["Red’s flip-flop lands on A. Nothing dips."]
@@ -67,7 +67,7 @@ test "a link to the tree that's being played keeps the game" {
   tab.visit(address)
   for open in [tab, open_page(address)] {
     expect diary(open).size == 1 and headline(open) == "Blue’s throw"
-    expect not open.is_visible(way_back)
+    expect not open.is_visible(offer_button)
   }
 }
 
@@ -90,7 +90,7 @@ test "a rival who was about to throw doesn't follow a link" {
   open_bout(begun).close()
   tab = open_page("/?tree=6")
   test_tabs.wait(10s)
-  expect headline(tab) == "Your throw" and diary(tab).is_empty() and tab.is_visible(way_back)
+  expect headline(tab) == "Your throw" and diary(tab).is_empty() and tab.is_visible(offer_button)
 }
 
 test "a link that names no tree says so, until my first throw" {
@@ -112,10 +112,10 @@ test "with no tree in the address, nothing is said" {
 test "those words outlast all but a person's throw or a choice of tree, even the same tree" {
   open_bout(begun).close()
   tab = open_page("/?tree=10")
-  expect becomes_true(30s, () => diary(tab).size == 2) and not tab.is_visible(way_back)
+  expect becomes_true(30s, () => diary(tab).size == 2) and not tab.is_visible(offer_button)
   reload(tab)
   tab.type("Rival", "vs Mo ★★")
-  tab.click(way_back)
+  tab.click(offer_button)
   tab.click("Undo")
   expect tab.is_visible(dead_end)
   choose(tab, each("Windfall", "Blossom Time", "A wild tree"))

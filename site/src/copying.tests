@@ -1,7 +1,7 @@
 import test_tabs { BrowserTab, css, wait }
 import ./helpers {
-  choose, diary, first_loads, fork, headline, is_calm, loads, looked_at, open_game, open_page,
-  throw, way_back,
+  choose, diary, first_loads, fork, headline, is_calm, loads, looked_at, offer_button, open_game,
+  open_page, throw,
 }
 
 // Copies the link, and gives all of it that follows the site's name.
@@ -92,7 +92,9 @@ test "copying changes no game, offer or star, and doesn't make this tab's game t
   before = saved(tab)
   expect copy_from(tab) == "/?tree=1"
   wait(10s)
-  expect saved(tab) == before and before.all(text => text is not none) and tab.is_visible(way_back)
+  expect saved(tab) == before
+    and before.all(text => text is not none)
+    and tab.is_visible(offer_button)
 }
 
 pub data NoClipboard {}

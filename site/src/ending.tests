@@ -1,7 +1,7 @@
 import test_tabs { BrowserTab, css }
 import ./helpers {
-  choose, diary, first_loads, fork, headline, loads, open_bout, open_game, pick, throw, way_back,
-  win_by_hints,
+  choose, diary, first_loads, fork, headline, loads, offer_button, open_bout, open_game, pick,
+  throw, win_by_hints,
 }
 import ./rules/bout { Bout }
 import ./rules/orchard { Puzzle }
@@ -61,7 +61,9 @@ test "beating Wren at the last puzzle leads on only to a wild tree" {
   tab.click("Find a wild tree")
   expect tab.texts(css(".choices button"))[0].starts_with("A wild ")
     and tab.value("Rival") == "wren"
-  expect headline(tab) == "Your throw" and diary(tab).is_empty() and not tab.is_visible(way_back)
+  expect headline(tab) == "Your throw"
+    and diary(tab).is_empty()
+    and not tab.is_visible(offer_button)
 }
 
 test "beating a rival leads on to the next one, at the same tree" {

@@ -177,4 +177,4 @@ pub fn wait_for_marks(tab: BrowserTab) -> List<Text> {
   marks_listed(tab)
 }
 
-pub const way_back = "Back to last game"
+pub const offer_button = "Back to last game"

@@ -3,8 +3,8 @@ import random
 import test_tabs { BoundingBox, BrowserTab, css }
 import ./copying { Copier, NoClipboard }
 import ./helpers {
-  Screen, choose, desktop, diary, fork, headline, open_bout, open_game, tap_to_aim, wait_for_calm,
-  way_back,
+  Screen, choose, desktop, diary, fork, headline, offer_button, open_bout, open_game, tap_to_aim,
+  wait_for_calm,
 }
 import ./picture/tags
 import ./rules/bout { Bout, Site }
@@ -75,16 +75,16 @@ test "half a laptop's screen, a phone on its side and a tablet show the warning 
   expect tab.bounding_boxes(css(".target")) == forks
 }
 
-test "after a slip, a phone shows the way back, clear of all else" {
+test "after a slip, a phone shows the offer, clear of all else" {
   phone = each(phones)
   tab = open_bout(samples.bout_of(:windfall, [(:flip_flop, 'A')]), screen: phone)
   scene = tab.bounding_box(css(".scene"))
   tab.type("Rival", "vs Mo ★★")
-  expect is_in_view(tab, phone, ".way-back") and tab.bounding_box(css(".scene")) == scene
-  offer = tab.bounding_box(way_back)
+  expect is_in_view(tab, phone, ".offer") and tab.bounding_box(css(".scene")) == scene
+  offer = tab.bounding_box(offer_button)
   expect not tab.bounding_boxes(css(".stage, .turn h2, .hand button"))
     .any(box => box.overlaps(offer))
-  tab.tap(way_back)
+  tab.tap(offer_button)
   expect headline(tab) == "Blue’s throw"
 }
 
@@ -95,11 +95,11 @@ test "a phone on its side shows the offer beside the headline, clear of all else
   tab.tap(fork('A'))
   wait_for_calm(tab)
   tab.type("Rival", "vs Mo ★★")
-  expect headline(tab) == "Your throw" and is_in_view(tab, screen, ".way-back")
-  (button, words) = (tab.bounding_box(way_back), tab.bounding_box(css(".turn h2")))
+  expect headline(tab) == "Your throw" and is_in_view(tab, screen, ".offer")
+  (button, words) = (tab.bounding_box(offer_button), tab.bounding_box(css(".turn h2")))
   expect button.x >= words.x + words.width and button.y < bottom(words) and words.y < bottom(button)
   expect not do_touch([button], tab.bounding_boxes(css(".turn h2, .round, .hand button")))
-  tab.tap(way_back)
+  tab.tap(offer_button)
   expect headline(tab) == "Blue’s throw" and diary(tab).size == 1
 }
 
@@ -348,10 +348,10 @@ test "on a phone, the tree comes back into view after a press that was scrolled 
 
   tab.scroll_by(css(".telling"), 0.0, 100.0)
   tab.tap("Try from here")
-  expect is_in_view(tab, phone, ".fork, .hand button, .way-back")
+  expect is_in_view(tab, phone, ".fork, .hand button, .offer")
 }
 
-test "after a try, a phone shows the round as well as the way back, which then makes way for Next" {
+test "after a try, a phone shows the round as well as the offer, which then makes way for Next" {
   phone = each(phones)
   tab = open_bout(samples.skates_until_dusk(:windfall, 'D'), screen: phone)
   look_back = tab.bounding_box("Look back")
@@ -360,10 +360,10 @@ test "after a try, a phone shows the round as well as the way back, which then m
   tab.tap("Look back")
   helpers.choose_throw(tab, 20)
   tab.tap("Try from here")
-  expect tab.is_visible("Round 10 of 10") and is_in_view(tab, phone, ".round, .way-back")
-  expect are_apart(tab.bounding_boxes(css(".stage, .turn h2, .round, .way-back, .hand button")))
+  expect tab.is_visible("Round 10 of 10") and is_in_view(tab, phone, ".round, .offer")
+  expect are_apart(tab.bounding_boxes(css(".stage, .turn h2, .round, .offer, .hand button")))
   tab.tap("Look back")
-  expect are_apart(tab.bounding_boxes(css(".way-back, .stepper > *")))
+  expect are_apart(tab.bounding_boxes(css(".offer, .stepper > *")))
 }
 
 // The oak is the tallest tree, and has the longest name.

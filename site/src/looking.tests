@@ -1,7 +1,7 @@
 import test_tabs { BrowserTab, css, wait }
 import ./helpers {
-  choose, choose_throw, diary, forecast, fork, headline, look_at, looked_at, open_bout, open_game,
-  open_page, pick, reload, story, tag, wait_for_calm, way_back,
+  choose, choose_throw, diary, forecast, fork, headline, look_at, looked_at, offer_button,
+  open_bout, open_game, open_page, pick, reload, story, tag, wait_for_calm,
 }
 import ./picture/tags
 import ./rules/bout { Bout }
@@ -148,9 +148,9 @@ test "a new game ends the looking, and offers the whole game back unless it's ov
   }
 
   expect looked_at(tab) == "" and diary(tab).is_empty() and tab.is_enabled("Hint")
-  expect tab.is_visible(way_back) == not is_over
+  expect tab.is_visible(offer_button) == not is_over
   if not is_over {
-    tab.click(way_back)
+    tab.click(offer_button)
     expect headline(tab) == "Blue’s throw" and diary(tab).size == 1
   }
 }

@@ -67,9 +67,9 @@
 .diary button:hover { background: var(--sand) }
 .diary button[aria-current="true"] { background: var(--pale); box-shadow: inset 0 0 0 2px var(--bright) }
 
-.look-back, .way-back { flex: none }
-.tools button, .look-back, .way-back { background: var(--sand) }
-.tools button:hover:enabled, .look-back:hover:enabled, .way-back:hover { background: var(--edge) }
+.look-back, .offer { flex: none }
+.tools button, .look-back, .offer { background: var(--sand) }
+.tools button:hover:enabled, .look-back:hover:enabled, .offer:hover { background: var(--edge) }
 
 @media (max-width: 699px), (max-height: 620px), (max-height: 860px) and (aspect-ratio < 6 / 5) {
   .panel { gap: 8px }
@@ -87,14 +87,14 @@
   .stakes { white-space: nowrap }
 }
 
-/* A phone's tools are off the screen, so the way back goes beside the headline, with the round
+/* A phone's tools are off the screen, so the offer goes beside the headline, with the round
    tucked under that. When a game is over, "Look back" goes there. */
 @media (max-width: 699px) {
   .panel { position: relative }
-  .has-way-back .turn { position: relative; top: -8px }
-  .has-way-back .round { position: absolute; top: 100%; font-size: 0.7rem; line-height: 1 }
+  .has-offer .turn { position: relative; top: -8px }
+  .has-offer .round { position: absolute; top: 100%; font-size: 0.7rem; line-height: 1 }
 
-  .has-way-back .way-back, .is-over .look-back {
+  .has-offer .offer, .is-over .look-back {
     position: absolute;
     top: 6px;
     right: 14px;
@@ -107,5 +107,5 @@
 
 /* On its side, a phone's panel has less padding above the shoes. */
 @media (min-width: 640px) and (max-height: 480px) {
-  .has-way-back .way-back, .is-over .look-back { top: 2px }
+  .has-offer .offer, .is-over .look-back { top: 2px }
 }

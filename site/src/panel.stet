@@ -12,7 +12,7 @@ import ./words
 pub view Panel() {
   <section
     class="panel"
-    class.has-way-back={play.can_go_back and not looking.is_on}
+    class.has-offer={play.has_offer and not looking.is_on}
     class.is-over={play.game.outcome != :playing}
     aria-label="The game"
   >
@@ -52,8 +52,8 @@ pub view Panel() {
         <Icon name={icons.search}/>"Look back"
       </button>
     }
-    if play.can_go_back {
-      <button class="way-back" on.click={play.go_back()}>
+    if play.has_offer {
+      <button class="offer" on.click={play.take_offer()}>
         <Icon name={icons.history}/>"Back to last game"
       </button>
     }

@@ -257,6 +257,6 @@ pub fn visit_wild_tree() {
 
 pub fn cut_back(kept: Size) { begin(@seat.cut_back(kept)) }
 
-pub live can_go_back = @seat.replaced is not none
+pub live has_offer = @seat.offer is not none
 
-pub fn go_back() { begin(@seat.gone_back()) }
+pub fn take_offer() { begin(@seat.taking_offer()) }

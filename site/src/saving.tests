@@ -2,8 +2,8 @@
 import random
 import test_tabs { BrowserTab, css, wait }
 import ./helpers {
-  choose, diary, first_loads, fork, headline, is_calm, is_over, loads, open_game, open_orchard,
-  open_page, pick, reload, throw, throw_as_hinted, way_back, win_by_hints, windfall_stars,
+  choose, diary, first_loads, fork, headline, is_calm, is_over, loads, offer_button, open_game,
+  open_orchard, open_page, pick, reload, throw, throw_as_hinted, win_by_hints, windfall_stars,
 }
 
 with test_tabs
@@ -21,7 +21,7 @@ test "a win keeps its stars when the next tree is chosen during its cascade" {
   tab = throw_to_beat_wren()
   wait(1500ms)
   choose(tab, "Blossom Time")
-  expect windfall_stars(tab) == "★★★" and not tab.is_visible(way_back)
+  expect windfall_stars(tab) == "★★★" and not tab.is_visible(offer_button)
 }
 
 test "a win outlasts a reload during its cascade" {
@@ -50,10 +50,10 @@ fn throw_clog_at_g(against: Str) -> BrowserTab {
 fn leave_and_return(tab: BrowserTab, is_by_reload: Bool) {
   if is_by_reload { return reload(tab) }
   tab.click("Start over")
-  tab.click(way_back)
+  tab.click(offer_button)
 }
 
-test "a throw outlasts a reload before it lands, or Start over and the way back" {
+test "a throw outlasts a reload before it lands, or Start over and the offer" {
   tab = throw_clog_at_g("vs a friend")
   leave_and_return(tab, each(true, false))
   expect headline(tab) == "Blue’s throw"
@@ -82,24 +82,24 @@ fn replace_a_game() -> BrowserTab {
 
 test "a game that was replaced comes back, after more changes and a reload" {
   tab = replace_a_game()
-  tab.click(way_back)
+  tab.click(offer_button)
   expect tab.is_visible("1. Windfall") and tab.value("Rival") == "friend"
   expect headline(tab) == "Red’s throw" and tab.is_visible("Round 2 of 10")
   expect diary(tab)
     == ["Blue’s flip-flop lands on B. Nothing dips.", "Red’s flip-flop lands on A. Nothing dips."]
-  expect helpers.loads(tab).starts_with("1/7 1/3 ") and not tab.is_visible(way_back)
+  expect helpers.loads(tab).starts_with("1/7 1/3 ") and not tab.is_visible(offer_button)
   tab.click("Undo")
   expect diary(tab) == ["Red’s flip-flop lands on A. Nothing dips."]
 }
 
-test "the way back ends as the new game's first throw leaves the hand" {
+test "the offer ends as the new game's first throw leaves the hand" {
   tab = replace_a_game()
-  expect tab.is_visible(way_back)
+  expect tab.is_visible(offer_button)
   tab.click(fork('A'))
-  expect not is_calm(tab) and not tab.is_visible(way_back)
+  expect not is_calm(tab) and not tab.is_visible(offer_button)
   tab.click("Undo")
   reload(tab)
-  expect not tab.is_visible(way_back)
+  expect not tab.is_visible(offer_button)
 }
 
 // Every throw that has left a hand, with the latest first.

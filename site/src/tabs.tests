@@ -2,8 +2,8 @@
 import random
 import test_tabs { BrowserTab, css, wait }
 import ./helpers {
-  choose, diary, fork, headline, is_over, loads, open_game, open_orchard, open_page, reload, throw,
-  wait_for_turn, way_back, win_by_hints,
+  choose, diary, fork, headline, is_over, loads, offer_button, open_game, open_orchard, open_page,
+  reload, throw, wait_for_turn, win_by_hints,
 }
 import ./keys
 import ./picture/tags
@@ -24,7 +24,7 @@ test "each tab reloads to its own game, and a new one has the latest to change" 
     expect tab.is_visible("2. Blossom Time") and diary(tab).is_empty()
   }
 
-  expect [first, second, third].map(tab => tab.is_visible(way_back)) == [false, true, true]
+  expect [first, second, third].map(tab => tab.is_visible(offer_button)) == [false, true, true]
 }
 
 test "a tab that has never been touched reloads to its own game too" {
@@ -48,7 +48,7 @@ test "a new tab still offers the game that was replaced in a tab that's closed" 
   leave_game_for_bumper(each(true, false)).close()
   tab = open_page()
   expect tab.is_visible("6. Bumper Crop") and diary(tab).is_empty()
-  tab.click(way_back)
+  tab.click(offer_button)
   expect tab.is_visible("1. Windfall") and tab.value("Rival") == "friend"
   expect headline(tab) == "Blue’s throw" and loads(tab).starts_with("1/7 ")
 }
@@ -56,15 +56,15 @@ test "a new tab still offers the game that was replaced in a tab that's closed" 
 test "an offer that a new tab takes up is its own from then on" {
   linked = leave_game_for_bumper(true)
   second = open_page()
-  expect linked.is_visible(way_back) and second.is_visible(way_back)
+  expect linked.is_visible(offer_button) and second.is_visible(offer_button)
   throw(second, "clog", 'A')
   for tab in [second, open_page()] {
     expect tab.is_visible("6. Bumper Crop") and diary(tab).size == 1
-    expect not tab.is_visible(way_back)
+    expect not tab.is_visible(offer_button)
   }
 
   for _ in 0..2 {
-    expect diary(linked).is_empty() and linked.is_visible(way_back)
+    expect diary(linked).is_empty() and linked.is_visible(offer_button)
     reload(linked)
   }
 }
@@ -90,7 +90,7 @@ type Step =
   | start_over
   | new_tree
   | new_rival
-  | go_back
+  | take_offer
   | look
   | try_again
   | reload
@@ -98,7 +98,7 @@ type Step =
   | open_link
 
 // These are likelier than the rest, so that games get somewhere and offers are taken.
-const steps: List<Step> = [:throw, :throw, :throw, :throw, :go_back, :try_again] + Step.all
+const steps: List<Step> = [:throw, :throw, :throw, :throw, :take_offer, :try_again] + Step.all
 
 // Takes a step, and waits for any rival's reply.
 fn take_step(tab: BrowserTab, step: Step, edit rng: random.Rng) {
@@ -112,7 +112,7 @@ fn take_step(tab: BrowserTab, step: Step, edit rng: random.Rng) {
     :new_tree => choose(tab, ["Windfall", "Blossom Time", "A wild tree"][rng.below(3)])
     :new_rival =>
       tab.type("Rival", if tab.value("Rival") == "pip" { "vs a friend" } else { "vs Pip ★" })
-    :go_back => if tab.is_visible(way_back) { tab.click(way_back) }
+    :take_offer => if tab.is_visible(offer_button) { tab.click(offer_button) }
     :look | :try_again => if tab.is_enabled("Look back") {
       tab.click("Look back")
       for _ in 0..rng.below(4) { tab.press("right") }
@@ -127,7 +127,7 @@ fn take_step(tab: BrowserTab, step: Step, edit rng: random.Rng) {
   if step is not :reopen | :open_link { wait_for_turn(tab) }
 }
 
-test "whatever three tabs do, each keeps its own game and its own way back" {
+test "whatever three tabs do, each keeps its own game and its own offer" {
   set_time_limit(240s)
   var rng = random.new(each(0..4))
   var latest = Player { tab: open_game(), game: seen(open_page()) }
@@ -155,7 +155,7 @@ test "whatever three tabs do, each keeps its own game and its own way back" {
         expect cut > 0
           and player.game == Seen { ..before, loads: loads(tab), throws: before.throws[cut..] }
       }
-      :go_back => player.game = player.offer.take() else before
+      :take_offer => player.game = player.offer.take() else before
       :look | :reload => {}
       :reopen => player = Player { ..latest, tab: open_page() }
       :open_link => {
@@ -173,7 +173,7 @@ test "whatever three tabs do, each keeps its own game and its own way back" {
     if player.game != before { latest = player }
     for other in players {
       expect seen(other.tab) == other.game
-      expect other.tab.is_visible(way_back) == (other.offer is not none)
+      expect other.tab.is_visible(offer_button) == (other.offer is not none)
     }
   }
 }
@@ -197,7 +197,7 @@ test "an offer that was saved before games could be cut back still opens" {
   seat = `{"bout":{"site":{"puzzle":"blossom"},"rival":"mo","throws":[]},"replaced":{"site":{"puzzle":"windfall"},"rival":null,"throws":[{"shoe":0,"fork":0}]}}`
   tab = open_page(stored: [(:session, "seat", seat)])
   expect tab.is_visible("2. Blossom Time")
-  tab.click(way_back)
+  tab.click(offer_button)
   expect tab.is_visible("1. Windfall")
     and diary(tab) == ["Red’s flip-flop lands on A. Nothing dips."]
 }
@@ -215,7 +215,7 @@ test "a game and its offer are saved under these keys and fields" {
 test "a new tab takes up a game and an offer that were saved in that way" {
   tab = open_page(stored: [(:local, "bout", saved_bumper), (:local, "latest_seat", saved_offer)])
   expect tab.is_visible("6. Bumper Crop") and diary(tab).is_empty()
-  tab.click(way_back)
+  tab.click(offer_button)
   expect tab.is_visible("1. Windfall") and tab.value("Rival") == "friend"
   expect headline(tab) == "Blue’s throw"
 }
@@ -224,7 +224,7 @@ test "a game that an earlier version of the page saves since isn't given another
   leave_game_for_bumper(true).close()
   bout = `{"site":{"puzzle":"blossom"},"rival":"mo","throws":[]}`
   tab = open_page(stored: [(:local, "bout", bout)])
-  expect tab.is_visible("2. Blossom Time") and not tab.is_visible(way_back)
+  expect tab.is_visible("2. Blossom Time") and not tab.is_visible(offer_button)
 }
 
 test "two tabs that win at the same time both keep their stars" {

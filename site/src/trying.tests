@@ -1,7 +1,7 @@
 // Trying again from a throw that's looked back at.
 import test_tabs { BrowserTab }
 import ./helpers {
-  choose, choose_throw, diary, headline, look_at, looked_at, open_page, reload, throw, way_back,
+  choose, choose_throw, diary, headline, look_at, looked_at, offer_button, open_page, reload, throw,
   windfall_stars,
 }
 import ./rules/samples { bout_with_missed_turn, bumper_bout, loss_to_wren }
@@ -15,7 +15,7 @@ fn try_from(tab: BrowserTab, number: Int) {
 
 fn expect_whole_bumper_game(tab: BrowserTab) {
   expect tab.is_visible("6. Bumper Crop") and tab.value("Rival") == "friend"
-  expect headline(tab) == "Red wins!" and diary(tab).size == 7 and not tab.is_visible(way_back)
+  expect headline(tab) == "Red wins!" and diary(tab).size == 7 and not tab.is_visible(offer_button)
 }
 
 test "the whole game stays on offer through a reload, another try, Undo and a new game" {
@@ -23,7 +23,7 @@ test "the whole game stays on offer through a reload, another try, Undo and a ne
   try_from(tab, 4)
   for _ in 0..2 {
     expect headline(tab) == "Blue’s throw" and tab.is_visible("Round 2 of 10")
-    expect diary(tab).size == 3 and tab.is_visible(way_back)
+    expect diary(tab).size == 3 and tab.is_visible(offer_button)
     reload(tab)
   }
 
@@ -38,7 +38,7 @@ test "the whole game stays on offer through a reload, another try, Undo and a ne
     else => tab.click("Start over")
   }
 
-  tab.click(way_back)
+  tab.click(offer_button)
   expect_whole_bumper_game(tab)
 }
 
@@ -46,19 +46,19 @@ test "a throw ends the offer, and the next try offers the new game" {
   tab = look_at(bumper_bout())
   try_from(tab, 4)
   throw(tab, "clog", 'C')
-  expect not tab.is_visible(way_back)
+  expect not tab.is_visible(offer_button)
   thrown = diary(tab)
   tab.click("Look back")
   try_from(tab, 1)
-  tab.click(way_back)
+  tab.click(offer_button)
   expect diary(tab) == thrown
 }
 
-test "going back while looking back ends the looking" {
+test "taking the offer while looking back ends the looking" {
   tab = look_at(bumper_bout())
   try_from(tab, 4)
   tab.click("Look back")
-  tab.click(way_back)
+  tab.click(offer_button)
   expect_whole_bumper_game(tab)
 }
 
@@ -66,7 +66,7 @@ test "a new tab carries on from the game that was cut back, and offers the whole
   try_from(look_at(bumper_bout()), 4)
   tab = open_page()
   expect diary(tab).size == 3
-  tab.click(way_back)
+  tab.click(offer_button)
   expect_whole_bumper_game(tab)
 }
 

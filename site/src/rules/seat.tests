@@ -5,7 +5,7 @@ const throws: List<Throw> = gift_to_red().throws
 
 test "only a game that has begun and isn't over is offered back" {
   bouts = List.filled_by(3, count => Bout { throws: throws[..count] })
-  expect bouts.map(bout => Seat(bout).starting(:puzzle(:blossom), :mo).replaced)
+  expect bouts.map(bout => Seat(bout).starting(:puzzle(:blossom), :mo).offer)
     == [none, some(bouts[1]), none]
 }
 
@@ -14,12 +14,12 @@ test "a game that's cut back is offered whole, and nothing but a throw ends that
   cut = Seat(whole).cut_back(1)
   expect cut.bout == Bout { rival: none, throws: throws[..1] }
   later = [cut, cut.cut_back(0), cut.taken_back(), cut.starting(:puzzle(:blossom), :mo)]
-  expect later.all(seat => seat.replaced == whole and seat.gone_back() == Seat(whole))
-  expect cut.followed_by(throws[1]).replaced is none
+  expect later.all(seat => seat.offer == whole and seat.taking_offer() == Seat(whole))
+  expect cut.followed_by(throws[1]).offer is none
 }
 
-fn is_read(bout: Bout, replaced: Bout) -> Bool {
-  json.try_decode<Seat>("\{\"bout\":{json.encode(bout)},\"replaced\":{json.encode(replaced)}\}")
+fn is_read(bout: Bout, offer: Bout) -> Bool {
+  json.try_decode<Seat>("\{\"bout\":{json.encode(bout)},\"replaced\":{json.encode(offer)}\}")
     is not none
 }
 
