@@ -88,19 +88,7 @@ task judge_throws {
   loop {
     number = play.turns.find_where(other => not @judgments.has(other)) else return
     next = copy play.turns[number]
-    judgment = await thinking.judge_in_worker(play.bout, number) else await judge_here(next)
+    judgment = await thinking.judge(play.bout, number)
     @judgments[next] = judgment
-  }
-}
-
-// With no worker a search holds up the whole page, so it lets any press through first, and after
-// a step it waits until the stepping has stopped.
-fn judge_here(next: Turn) -> Judgment {
-  var pause = 100ms
-  loop {
-    before = copy @place
-    await sleep(pause)
-    if @place == before { return marks.judge(next.game, next.throw) }
-    pause = 1s
   }
 }

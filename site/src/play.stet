@@ -139,7 +139,7 @@ task throw_for_rival {
   restart on @bout
 
   rival = @bout.rival else return
-  advice = await think(rival.foresight, Random.below(1_000_000)) else return
+  advice = await thinking.advise(@bout, rival.foresight, Random.below(1_000_000)) else return
 
   // The pauses give a person time to see what has just happened, and which shoe is coming.
   await sleep(500ms)
@@ -160,18 +160,13 @@ task find_hint {
   run while @hint == :wanted
   restart on @bout
 
-  advice = await think(rivals.hint_foresight, 0) else return
+  advice = await thinking.advise(@bout, rivals.hint_foresight, 0) else return
   @picked = advice.throw.shoe
   @pointed = advice.throw.fork
   @hint = :given(advice)
 
   // Enter throws at the fork that has the focus, which should be the one that's forecast.
   Window.focus("fork-{advice.throw.fork}")
-}
-
-// A deep search can take seconds, so it runs on another core if the browser has one to offer.
-fn think(foresight: Foresight, seed: Int) -> Advice? {
-  await thinking.in_worker(@bout, foresight, seed) else rivals.advise(@game, foresight, seed)
 }
 
 task play_out_throw {
