@@ -1,4 +1,5 @@
 import widgets/tooltips
+import ./arriving
 import ./copying { BrowserCopier, Copier }
 import ./keys
 import ./masthead { Masthead }

@@ -4,6 +4,7 @@ import widgets/dialog
 import ./picture/wood { Sketch }
 import ./play
 import ./rules/orchard { Puzzle }
+import ./saving
 
 pub view Chooser(on.close) {
   <dialog.Dialog class="orchard" aria-label="The orchard" on.close={on.close()}>
@@ -34,7 +35,7 @@ pub view Chooser(on.close) {
 }
 
 view Plot(puzzle: Puzzle, on.choose) {
-  live stars = play.trophies.value.stars(puzzle)
+  live stars = saving.trophies.value.stars(puzzle)
   live is_current = play.bout.site == :puzzle(puzzle)
 
   <button

@@ -1,46 +1,19 @@
 // The game that's being played, and all that can be done to it.
-import browser
-import storage
 import ./address
 import ./looking
 import ./picture/film
 import ./picture/pose { Pose }
-import ./rules/bout { Bout, Site }
+import ./rules/bout { Site }
 import ./rules/game { Throw }
 import ./rules/orchard
 import ./rules/rivals { Advice, Foresight, Rival }
 import ./rules/seat { Seat }
-import ./rules/trophies { Trophies }
+import ./saving
 import ./sounds
 import ./thinking
 import ./words { Voice }
 
-pub live trophies = storage.slot("trophies", Trophies())
-
-// Each tab plays a game of its own, and a new one carries on from the latest to change in any,
-// with the offer that stood beside it. Earlier versions of the page save only the bout.
-live latest_bout = storage.slot("bout", Bout {})
-live latest_seat = storage.slot("latest_seat", Seat(Bout {}))
-live saved_seat = storage.slot("seat", Seat(Bout {}), area: :session)
-var seat = @saved_seat.found else @latest_seat.value.resuming(@latest_bout.value)
-
-// The game that a tab opens with is its own from then on, even if it's never touched.
-task take_first_seat {
-  save(@seat)
-  if address.site is some(site) { visit(site) }
-}
-
-// Back and Forward can bring a page back just as it was left, though its tab has played on since.
-task retake_seat {
-  window.on_pageshow(event => {
-    if not event.persisted { return }
-    @saved_seat.read_again()
-    @seat = @saved_seat.found else @seat
-    begin(@seat)
-  })
-}
-
-pub live bout = @seat.bout
+pub live bout = saving.seat.bout
 live replay = @bout.replay()
 pub live voice = Voice { rival: @bout.rival }
 
@@ -127,9 +100,9 @@ pub fn throw_as_aimed() {
 
 // The throw and its stars are saved at once, since the cascade may never be shown to its end.
 fn let_fly(throw: Throw) {
-  next = @seat.followed_by(throw)
-  save(next)
-  if @replay.1.outcome != :playing { @trophies.change(it => it.award(next.bout)) }
+  next = saving.seat.followed_by(throw)
+  saving.save(next)
+  if @replay.1.outcome != :playing { saving.award_stars(next.bout) }
   @is_cascading = true
   @hint = :unasked
 }
@@ -199,17 +172,6 @@ fn show(beat: film.Beat) {
   }
 }
 
-fn save(next: Seat) {
-  // The latest bout may be another tab's, which only a change to this one should replace.
-  if next.bout != @bout {
-    @latest_bout.set(next.bout)
-    @latest_seat.set(next)
-  }
-
-  @saved_seat.set(next)
-  @seat = next
-}
-
 // Forgets all that belonged to the turn that was under way.
 fn end_turn() {
   @is_cascading = false
@@ -218,31 +180,31 @@ fn end_turn() {
   @hint = :unasked
 }
 
-fn jump_to(next: Seat) {
+fn switch_keeping_aim(next: Seat) {
   looking.stop()
   @shaken = []
   end_turn()
-  save(next)
+  saving.save(next)
 }
 
-fn begin(next: Seat) {
+pub fn switch_to(next: Seat) {
   stop_pointing()
-  jump_to(next)
+  switch_keeping_aim(next)
 }
 
 pub live has_begun = not @replay.0.is_empty()
 
 // The aim stays, since U moves neither the pointer nor the focus.
 pub fn take_back() {
-  if not looking.is_on { jump_to(@seat.taken_back()) }
+  if not looking.is_on { switch_keeping_aim(saving.seat.taken_back()) }
 }
 
-pub fn start_over() { begin(@seat.starting(@bout.site, @bout.rival)) }
-pub fn play_against(rival: Rival?) { begin(@seat.starting(@bout.site, rival)) }
+pub fn start_over() { switch_to(saving.seat.starting(@bout.site, @bout.rival)) }
+pub fn play_against(rival: Rival?) { switch_to(saving.seat.starting(@bout.site, rival)) }
 
 pub fn visit(site: Site) {
   // Choosing the tree that's already being played shouldn't lose the game.
-  if site != @bout.site { begin(@seat.starting(site, @bout.rival)) }
+  if site != @bout.site { switch_to(saving.seat.starting(site, @bout.rival)) }
   address.forget_link()
 }
 
@@ -250,8 +212,8 @@ pub fn visit_wild_tree() {
   visit(:wild(orchard.wild_deal(u32(Random.below(1_000_000)))))
 }
 
-pub fn cut_back(kept: Size) { begin(@seat.cut_back(kept)) }
+pub fn cut_back(kept: Size) { switch_to(saving.seat.cut_back(kept)) }
 
-pub live has_offer = @seat.offer is not none
+pub live has_offer = saving.seat.offer is not none
 
-pub fn take_offer() { begin(@seat.taking_offer()) }
+pub fn take_offer() { switch_to(saving.seat.taking_offer()) }
