@@ -2,8 +2,8 @@
 import random
 import test_tabs { BrowserTab, css, wait }
 import ./helpers {
-  Screen, desktop, diary, first_loads, fork, headline, is_over, loads, open_game, pick, read_hint,
-  story, tap_to_aim, throw, wait_for_calm,
+  Screen, desktop, diary, first_loads, fork, headline, is_over, loads, open_game, read_hint, story,
+  tap_to_aim, throw, wait_for_calm,
 }
 import ./keys
 
@@ -146,7 +146,7 @@ test "Enter doesn't throw at the last fork to be clicked while another is foreca
 
 test "a click doesn't throw at the fork under a resting mouse while a hint is forecast" {
   tab = open_game()
-  pick(tab, "clog")
+  helpers.pick(tab, "clog")
   tab.hover(fork('A'))
   tab.press("h")
   wait(1s)

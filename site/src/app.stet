@@ -1,3 +1,5 @@
+// The whole page. `arriving` and `replying` are imported for their tasks, which start by
+// themselves.
 import widgets/tooltips
 import ./arriving
 import ./copying { BrowserCopier, Copier }
@@ -6,6 +8,7 @@ import ./masthead { Masthead }
 import ./notices { Notices }
 import ./panel { Panel }
 import ./play
+import ./replying
 import ./scene { Scene }
 import ./thinking { Thinker, Worker }
 

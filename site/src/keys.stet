@@ -1,5 +1,7 @@
 // The keyboard's shortcuts.
 import widgets/shortcuts { Command }
+import ./aiming
+import ./hinting
 import ./looking
 import ./play
 
@@ -38,8 +40,8 @@ pub fn press(key: KeyEvent) {
   // this page is typed into.
   shortcut = @listener.press(KeyEvent { ..key, in_text_field: false }, commands) else return
   match shortcut {
-    :next_shoe => play.pick_next()
-    :hint => play.ask_for_hint()
+    :next_shoe => aiming.pick_next()
+    :hint => hinting.ask_for_hint()
     :undo => play.take_back()
   }
 }

@@ -1,4 +1,6 @@
 // Looking back at the throws of the game. Nothing here is saved.
+import ./aiming
+import ./hinting
 import ./play
 import ./rules/bout { Turn }
 import ./rules/marks { Judgment }
@@ -21,7 +23,7 @@ pub live can_start = play.has_begun and (play.can_act or play.game.outcome != :p
 
 pub fn start() {
   if not @can_start { return }
-  play.stop_searching()
+  hinting.stop_searching()
   go_to(0)
   Window.focus("next-throw")
   show_tree()
@@ -59,7 +61,7 @@ pub fn stop() {
 
 pub fn finish() {
   stop()
-  play.stop_pointing()
+  aiming.stop_pointing()
   Window.focus("look-back")
   show_tree()
 }

@@ -1,6 +1,8 @@
 // The controls beside the tree.
 import icons { Icon }
+import ./aiming
 import ./ending { Ending }
+import ./hinting
 import ./look_back { LookBack, MarkOf }
 import ./looking
 import ./picture/footwear { ShoeArt }
@@ -24,8 +26,8 @@ pub view Panel() {
     <div class="tools">
       <button
         disabled={not play.can_act}
-        aria-busy={play.hint == :wanted}
-        on.click={play.ask_for_hint()}
+        aria-busy={hinting.hint == :wanted}
+        on.click={hinting.ask_for_hint()}
       >
         <Icon name={icons.lightbulb}/>"Hint"
       </button>
@@ -33,7 +35,7 @@ pub view Panel() {
         disabled={not play.has_begun or looking.is_on}
         on.click={
           play.take_back()
-          play.stop_pointing()
+          aiming.stop_pointing()
         }
       >
         <Icon name={icons.undo_2}/>"Undo"
@@ -81,18 +83,18 @@ view Standing() {
 
 // What the throw that's being considered would do.
 view Outlook() {
-  live is_hinted = play.aim is not none and play.aim == play.hinted_throw
+  live is_hinted = aiming.aim is not none and aiming.aim == hinting.hinted_throw
 
   <div class="outlook" class.hinted={@is_hinted} aria-live="polite">
-    if play.hint == :wanted {
+    if hinting.hint == :wanted {
       <p class="muted">"Searching the cascades…"</p>
-    } else if play.aim is some(throw) {
+    } else if aiming.aim is some(throw) {
       // This comes first, since a phone may have room for no more.
       if play.voice.stakes(play.game, throw) is some(stakes) {
         <strong class="stakes">{stakes}</strong>
       }
       <p>
-        if @is_hinted and play.hint is :given(advice) {
+        if @is_hinted and hinting.hint is :given(advice) {
           <strong class="advice">{words.prospect(advice.prospect)}</strong>
         }
         <span class="story">{play.voice.story(play.game, throw)}</span>
@@ -101,7 +103,7 @@ view Outlook() {
         class="primary"
         on.click={
           play.throw_as_aimed()
-          play.point_away_from(throw.fork)
+          aiming.point_away_from(throw.fork)
         }
       >
         "Throw"
@@ -149,9 +151,9 @@ view Hand() {
       <button
         class="plain"
         aria-label="{shoe.kind.label}, weighs {shoe.kind.weight}"
-        aria-pressed={play.shoe == number}
+        aria-pressed={aiming.shoe == number}
         disabled={not play.can_act}
-        on.click={play.pick(number)}
+        on.click={aiming.pick(number)}
       >
         <svg viewBox="-34 -33 68 54" aria-hidden="true"><ShoeArt shoe={shoe}/></svg>
         <span>{shoe.kind.label}</span>

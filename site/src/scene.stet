@@ -1,4 +1,7 @@
 // The whole picture, from the back to the front.
+import ./aiming
+import ./animation
+import ./hinting
 import ./picture/backdrop { Backdrop }
 import ./picture/footwear { Gap, Lace, PlacedShoe, Weight }
 import ./picture/geometry { Point }
@@ -16,7 +19,7 @@ import ./words
 
 pub view Scene() {
   live species = play.bout.site.deal().species
-  live loads = play.game.tree.loads(play.now.shoes)
+  live loads = play.game.tree.loads(animation.now.shoes)
 
   <svg
     class="scene"
@@ -26,19 +29,23 @@ pub view Scene() {
     aria-busy={play.in_the_air is not none}
   >
     <Backdrop lateness={play.game.lateness()}/>
-    <Wood tree={play.game.tree} species={@species} forks={play.now.forks}/>
+    <Wood tree={play.game.tree} species={@species} forks={animation.now.forks}/>
     for child in Child.all {
       <Blanket child={child}/>
       <Kid child={child} looks={looks_of(child, play.bout.rival)} mood={mood_of(child)}/>
     }
-    for i, branch in play.shaken key i {
+    for i, branch in animation.shaken key i {
       <FallingLeaves species={@species} from={geometry.unloaded(play.game.tree.forks[branch])}/>
     }
-    <Shoes now={play.now}/>
-    if play.aim is some(throw) { <Trails game={play.game} throw={throw}/> }
-    for fork, at in play.now.forks key fork { <Fork fork={fork} at={at} load={@loads[fork]}/> }
-    if play.aim is some(throw) {
-      <Changes game={play.game} forecast={Forecast.of(play.game, throw)} forks={play.now.forks}/>
+    <Shoes now={animation.now}/>
+    if aiming.aim is some(throw) { <Trails game={play.game} throw={throw}/> }
+    for fork, at in animation.now.forks key fork { <Fork fork={fork} at={at} load={@loads[fork]}/> }
+    if aiming.aim is some(throw) {
+      <Changes
+        game={play.game}
+        forecast={Forecast.of(play.game, throw)}
+        forks={animation.now.forks}
+      />
     }
   </svg>
 }
@@ -73,8 +80,8 @@ table press_of(is_tapped: Bool, is_aimed_at: Bool) -> Press {
 
 view Fork(fork: Size, at: Point, load: Int) {
   live is_in_reach = play.game.can_reach(fork)
-  live is_aimed_at = play.aim?.fork == fork
-  live throw_here = if @is_aimed_at { play.aim } else { play.throw_to(fork) }
+  live is_aimed_at = aiming.aim?.fork == fork
+  live throw_here = if @is_aimed_at { aiming.aim } else { aiming.throw_to(fork) }
   live would_spill = @throw_here is some(throw) and not play.game.spills(throw).is_empty()
 
   // A finger can't hover, and a stylus may not, so their first tap on a fork only aims. That's
@@ -82,12 +89,12 @@ view Fork(fork: Size, at: Point, load: Int) {
   var press = Press.click
 
   fn aim_or_throw() {
-    if @is_aimed_at { play.throw_as_aimed() } else { play.point_at(fork) }
+    if @is_aimed_at { play.throw_as_aimed() } else { aiming.point_at(fork) }
   }
 
   fn finish_press() {
-    if @press == :aiming { play.point_at(fork) } else { aim_or_throw() }
-    if @press == :second_tap { play.point_away_from(fork) }
+    if @press == :aiming { aiming.point_at(fork) } else { aim_or_throw() }
+    if @press == :second_tap { aiming.point_away_from(fork) }
     @press = :click
   }
 
@@ -97,11 +104,11 @@ view Fork(fork: Size, at: Point, load: Int) {
     role="button"
     tabindex={if @is_in_reach { 0 } else { -1 }}
     aria-label={words.fork_label(play.game, fork)}
-    aria-current={play.hinted_throw?.fork == fork}
+    aria-current={hinting.hinted_throw?.fork == fork}
     aria-disabled={not @is_in_reach or not play.can_act}
-    on.pointerenter={if is_hover(event) { play.point_at(fork) }}
-    on.pointerleave={if is_hover(event) { play.point_away_from(fork) }}
-    on.focus={play.point_at(fork)}
+    on.pointerenter={if is_hover(event) { aiming.point_at(fork) }}
+    on.pointerleave={if is_hover(event) { aiming.point_away_from(fork) }}
+    on.focus={aiming.point_at(fork)}
     on.pointerdown={@press = press_of(is_tap(event), @is_aimed_at)}
     on.click={finish_press()}
     on.keydown.enter={if not event.repeat { aim_or_throw() }}
@@ -109,9 +116,11 @@ view Fork(fork: Size, at: Point, load: Int) {
   >
     // A mouse that takes over from a stylus is already here when it first moves. On the fork
     // itself, this handler would make it hold on to a pressed pointer.
-    <g on.pointermove={if pointers.is_stylus_latest and not is_tap(event) { play.point_at(fork) }}>
+    <g
+      on.pointermove={if pointers.is_stylus_latest and not is_tap(event) { aiming.point_at(fork) }}
+    >
       <rect class="target" x={at.x - 52.0} y={at.y - 36.0} width="104" height="112" rx="24"/>
-      if play.hinted_throw?.fork == fork { <circle class="beacon" cx={at.x} cy={at.y} r="50"/> }
+      if hinting.hinted_throw?.fork == fork { <circle class="beacon" cx={at.x} cy={at.y} r="50"/> }
       <Tag
         fork={fork}
         at={at}
@@ -139,10 +148,10 @@ view Shoes(now: Pose) {
         class="shoe"
         id="shoe-{number}"
         role="presentation"
-        class.at-hand={play.can_pick(number)}
+        class.at-hand={aiming.can_pick(number)}
         shoe={now.shoes[number]}
         spot={spot}
-        on.click={play.pick(number)}
+        on.click={aiming.pick(number)}
       />
     }
     for number, spot in now.spots key number { <Weight shoe={now.shoes[number]} spot={spot}/> }
