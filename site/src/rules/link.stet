@@ -10,13 +10,14 @@ pub fn name_of(site: Site) -> Text {
   }
 }
 
-spec fn is_in_orchard(site: Site) -> Bool {
+// This includes the wild trees that the orchard never picks.
+spec fn is_puzzle_or_wild(site: Site) -> Bool {
   if site is :wild(deal) { orchard.is_wild(deal) }
 }
 
 pub fn site_named(name: Str) -> Site? {
   // A link that's made up leads nowhere else, such as to a wild tree that's won at once.
-  claim if result is some(site) { is_in_orchard(site) and name_of(site) == name }
+  claim if result is some(site) { is_puzzle_or_wild(site) and name_of(site) == name }
 
   site: Site = match name.cut('-') {
     (number, none) => :puzzle(try Puzzle.all.get((try number.bytes.parse_digits(10)) - 1))
@@ -29,6 +30,6 @@ pub fn site_named(name: Str) -> Site? {
 
 // A link leads to the very tree that it was copied from.
 pub proof fn leads_back(site: Site) {
-  require is_in_orchard(site)
+  require is_puzzle_or_wild(site)
   claim if site_named(name_of(site)) returns found { found == some(site) }
 }

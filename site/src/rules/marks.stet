@@ -1,7 +1,7 @@
 // Judging a throw that has been made, with a hint's sight and way of counting.
 import ./game { Game, Throw }
 import ./rivals { advise, hint_foresight, is_doomed_within, loses_within, wins_within }
-import ./search { Search }
+import ./search { Search, deadline_for }
 
 pub type Mark =
   | wins
@@ -20,15 +20,15 @@ pub data Judgment { mark: Mark, better: Throw? = none }
 // A hint sees a win within four throws, and a loss within three of the other child's. The claims
 // write those out, so that a change to its Foresight can't change the marks unnoticed.
 spec fn keeps_a_win(game: Game, throw: Throw) -> Bool {
-  any rounds in 1..=4 { wins_within(game, throw, rounds) }
+  any throws in 1..=4 { wins_within(game, throw, throws) }
 }
 
-spec fn can_win_within(game: Game, rounds: Int) -> Bool {
-  any throw: Throw { game.allows(throw) and wins_within(game, throw, rounds) }
+spec fn can_win_within(game: Game, throws: Int) -> Bool {
+  any throw: Throw { game.allows(throw) and wins_within(game, throw, throws) }
 }
 
 spec fn has_win_in_sight(game: Game) -> Bool {
-  any rounds in 1..=4 { can_win_within(game, rounds) }
+  any throws in 1..=4 { can_win_within(game, throws) }
 }
 
 // No two marks are true of the same throw.
@@ -37,14 +37,14 @@ spec fn is_true_of(mark: Mark, game: Game, throw: Throw) -> Bool {
   is_open = not has_win_in_sight(game) and not is_doomed_within(game, 3)
   match mark {
     :wins => outcome == :won(game.thrower())
-    :sure_win(rounds) => 2 <= rounds <= 4
-      and wins_within(game, throw, rounds)
-      and every fewer in 1..rounds { not wins_within(game, throw, fewer) }
-    :missed_win(rounds, is_lost) => not keeps_a_win(game, throw)
+    :sure_win(throws) => 2 <= throws <= 4
+      and wins_within(game, throw, throws)
+      and every fewer in 1..throws { not wins_within(game, throw, fewer) }
+    :missed_win(throws, is_lost) => not keeps_a_win(game, throw)
       and is_lost == loses_within(game, throw, 3)
-      and 1 <= rounds <= 4
-      and can_win_within(game, rounds)
-      and every fewer in 1..rounds { not can_win_within(game, fewer) }
+      and 1 <= throws <= 4
+      and can_win_within(game, throws)
+      and every fewer in 1..throws { not can_win_within(game, fewer) }
     :no_way_out => not has_win_in_sight(game) and is_doomed_within(game, 3)
     :walked_into_loss => is_open and loses_within(game, throw, 3)
     :draws => is_open and outcome is :out_of_shoes | :called_in
@@ -74,17 +74,16 @@ pub fn judge(game: Game, throw: Throw) -> Judgment {
       and advise(game, hint_foresight, 0)?.throw == better
   }
 
-  if soonest_win(game, throw) is some(rounds) {
-    return Judgment { mark: if rounds == 1 { :wins } else { :sure_win(rounds) } }
+  if soonest_win(game, throw) is some(throws) {
+    return Judgment { mark: if throws == 1 { :wins } else { :sure_win(throws) } }
   }
 
   hint = advise(game, hint_foresight, 0) else panic("a game that allows a throw has a hint")
-  after = game.after(throw)
+  (after, other) = (game.after(throw), game.thrower().other())
   var search = Search()
-  is_lost =
-    search.wins_by(after, game.thrower().other(), game.turns_taken + 2 * hint_foresight.defense)
+  is_lost = search.wins_by(after, other, deadline_for(game, other, hint_foresight.defense))
   match hint.prospect {
-    :wins_within(rounds) => Judgment { mark: :missed_win(rounds, is_lost), better: hint.throw }
+    :wins_within(throws) => Judgment { mark: :missed_win(throws, is_lost), better: hint.throw }
     :bleak => Judgment { mark: :no_way_out }
     :open if is_lost => Judgment { mark: :walked_into_loss, better: hint.throw }
     :open => Judgment { mark: if after.outcome == :playing { :safe } else { :draws } }
@@ -95,18 +94,22 @@ pub fn judge(game: Game, throw: Throw) -> Judgment {
 fn soonest_win(game: Game, throw: Throw) -> Size? {
   require game.allows(throw)
   claim (result is not none) == keeps_a_win(game, throw)
-  claim if result is some(rounds) {
-    1 <= rounds <= 4
-      and wins_within(game, throw, rounds)
-      and every fewer in 1..rounds { not wins_within(game, throw, fewer) }
+  claim if result is some(throws) {
+    1 <= throws <= 4
+      and wins_within(game, throw, throws)
+      and every fewer in 1..throws { not wins_within(game, throw, fewer) }
   }
 
   var search = Search()
-  for rounds in 1..=hint_foresight.attack {
-    invariant every fewer in 1..rounds { not wins_within(game, throw, fewer) }
+  for throws in 1..=hint_foresight.attack {
+    invariant every fewer in 1..throws { not wins_within(game, throw, fewer) }
 
-    if search.wins_by(game.after(throw), game.thrower(), game.turns_taken + 2 * rounds - 1) {
-      return rounds
+    if search.wins_by(
+      game.after(throw),
+      game.thrower(),
+      deadline_for(game, game.thrower(), throws),
+    ) {
+      return throws
     }
   }
 

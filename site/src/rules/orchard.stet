@@ -3,7 +3,7 @@ import json { Json }
 import ./deal { Deal }
 import ./game { Game }
 import ./rivals { advise, hint_foresight }
-import ./search { Search, is_sure_to_win }
+import ./search { Search, deadline_for, is_sure_to_win }
 import ./shoes { Child }
 import ./species { Species }
 
@@ -34,8 +34,8 @@ pub spec fn is_wild(deal: Deal) -> Bool {
   deal.pair_count == 2 and every child: Child { not is_sure_to_win(deal.game(), child, 4) }
 }
 
-// Most deals can be won almost at once. This finds the next one that can't, by either child, and
-// that isn't already lost. A link may still name a wild tree that is.
+// Most deals can be won almost at once. This finds the next one that can't, by either child, and on
+// which a hint sees no sure win for the second. A link may still name a wild tree where it does.
 pub fn wild_deal(number: u32) -> Deal {
   claim is_wild(result)
 
@@ -48,7 +48,11 @@ pub fn wild_deal(number: u32) -> Deal {
   species = Species.all[number % Species.all.size]
   var seed = number
   loop {
-    if wild_deal_at(species, seed) is some(deal) and not is_lost(deal.game()) { return deal }
+    if wild_deal_at(species, seed) is some(deal)
+        and not second_child_wins_within(deal.game(), hint_foresight.defense) {
+      return deal
+    }
+
     seed = seed +% 1
   }
 }
@@ -63,11 +67,14 @@ pub fn wild_deal_at(species: Species, seed: u32) -> Deal? {
 }
 
 fn lasts_two_rounds(game: Game) -> Bool {
+  // A round ends with the second child's throw.
+  deadline = deadline_for(game, :second, 2)
   var search = Search()
-  not search.wins_by(game, :first, 4) and not search.wins_by(game, :second, 4)
+  not search.wins_by(game, :first, deadline) and not search.wins_by(game, :second, deadline)
 }
 
-fn is_lost(game: Game) -> Bool {
+// Whether the second child is sure to win within this many of their own throws.
+fn second_child_wins_within(game: Game, throws: Size) -> Bool {
   var search = Search()
-  search.wins_by(game, :second, 2 * hint_foresight.defense)
+  search.wins_by(game, :second, deadline_for(game, :second, throws))
 }

@@ -2,7 +2,7 @@
 import json { Json }
 import random
 import ./game { Game, Throw }
-import ./search { Search, is_sure_to_win, only_one_is_sure, stays_sure }
+import ./search { Search, deadline_for, is_sure_to_win, only_one_is_sure, stays_sure }
 import ./shoes { Child }
 import ./taste
 
@@ -28,7 +28,7 @@ pub fn Rival.tougher(self) -> Rival? { Rival.all.get(Int(self) + 1) }
 
 pub const hint_foresight = Foresight { attack: 4, defense: 3, whim: 0 }
 
-// A sure win is counted in rounds, of which this throw begins the first.
+// A sure win is counted in the thrower's own throws, of which this is the first.
 pub type Prospect = wins_within(Size) | open | bleak
 
 pub data Advice { throw: Throw, prospect: Prospect }
@@ -51,43 +51,44 @@ spec fn is_lost_by(child: Child, game: Game) -> Bool {
   game.outcome is :won(winner) and winner != child
 }
 
-// Whether a throw makes sure of a win by the time that the thrower has had this many turns.
-pub spec fn wins_within(game: Game, throw: Throw, rounds: Int) -> Bool {
-  is_sure_to_win(game.after(throw), game.thrower(), game.turns_taken + 2 * rounds - 1)
+// Whether a throw makes sure of a win within this many of the thrower's throws. This one is the
+// first, so the other child has one turn fewer. These two work out their own deadlines, so that
+// they check `deadline_for`.
+pub spec fn wins_within(game: Game, throw: Throw, throws: Int) -> Bool {
+  is_sure_to_win(game.after(throw), game.thrower(), game.turns_taken + 2 * throws - 1)
 }
 
-// Whether a throw makes the other child sure of a win by the time that they've had this many
-// turns.
-pub spec fn loses_within(game: Game, throw: Throw, rounds: Int) -> Bool {
-  is_sure_to_win(game.after(throw), game.thrower().other(), game.turns_taken + 2 * rounds)
+// Whether a throw makes the other child sure of a win within this many of their throws.
+pub spec fn loses_within(game: Game, throw: Throw, throws: Int) -> Bool {
+  is_sure_to_win(game.after(throw), game.thrower().other(), game.turns_taken + 2 * throws)
 }
 
-spec fn promises_win_within(advice: Advice?, rounds: Int) -> Bool {
-  advice is some(given) and given.prospect is :wins_within(promised) and promised <= rounds
+spec fn promises_win_within(advice: Advice?, throws: Int) -> Bool {
+  advice is some(given) and given.prospect is :wins_within(promised) and promised <= throws
 }
 
 spec fn finds_soonest_win(game: Game, advice: Advice?, sight: Int) -> Bool {
-  every rounds in 1..=sight {
+  every throws in 1..=sight {
     every throw: Throw {
-      if game.allows(throw) and wins_within(game, throw, rounds) {
-        promises_win_within(advice, rounds)
+      if game.allows(throw) and wins_within(game, throw, throws) {
+        promises_win_within(advice, throws)
       }
     }
   }
 }
 
 spec fn holds_out_longest(game: Game, advice: Advice?, sight: Int) -> Bool {
-  every rounds in 0..=sight {
-    if advice is some(given) and loses_within(game, given.throw, rounds) {
-      is_doomed_within(game, rounds)
+  every throws in 0..=sight {
+    if advice is some(given) and loses_within(game, given.throw, throws) {
+      is_doomed_within(game, throws)
     }
   }
 }
 
 // Whether every throw makes the other child sure of a win that soon.
-pub spec fn is_doomed_within(game: Game, rounds: Int) -> Bool {
+pub spec fn is_doomed_within(game: Game, throws: Int) -> Bool {
   every throw: Throw {
-    if game.allows(throw) { loses_within(game, throw, rounds) }
+    if game.allows(throw) { loses_within(game, throw, throws) }
   }
 }
 
@@ -116,8 +117,8 @@ pub fn advise(game: Game, foresight: Foresight, seed: Int) -> Advice? {
   }
 
   // When it promises a win, there is one, and it's in sight.
-  claim if result is some(advice) and advice.prospect is :wins_within(rounds) {
-    1 <= rounds <= max(foresight.attack, 1) and wins_within(game, advice.throw, rounds)
+  claim if result is some(advice) and advice.prospect is :wins_within(throws) {
+    1 <= throws <= max(foresight.attack, 1) and wins_within(game, advice.throw, throws)
   }
 
   // It finds any sure win that's in sight, and takes the soonest.
@@ -195,47 +196,48 @@ fn fancy(game: Game, throw: Throw, whim: Size, seed: Int) -> Int {
 }
 
 // The first of these throws that's sure to win soonest, if any is within sight.
-fn attack(game: Game, throws: [Throw], sight: Size) -> Advice? {
-  require every throw in throws { game.allows(throw) }
+fn attack(game: Game, options: [Throw], sight: Size) -> Advice? {
+  require every throw in options { game.allows(throw) }
   claim if result is some(advice) {
-    throws.has(advice.throw)
-      and advice.prospect is :wins_within(rounds)
-      and 2 <= rounds <= sight
-      and wins_within(game, advice.throw, rounds)
+    options.has(advice.throw)
+      and advice.prospect is :wins_within(throws)
+      and 2 <= throws <= sight
+      and wins_within(game, advice.throw, throws)
   }
 
   // A sure win needs no defense.
-  claim every rounds: Size {
-    if result is some(advice) { not loses_within(game, advice.throw, rounds) }
+  claim every throws: Size {
+    if result is some(advice) { not loses_within(game, advice.throw, throws) }
   }
 
-  claim every rounds in 2..=sight {
-    every throw in throws {
-      if wins_within(game, throw, rounds) { promises_win_within(result, rounds) }
+  claim every throws in 2..=sight {
+    every throw in options {
+      if wins_within(game, throw, throws) { promises_win_within(result, throws) }
     }
   }
 
   var search = Search()
-  for rounds in 2..=sight {
+  for throws in 2..=sight {
     // No throw wins any sooner, so the first win to be found is the soonest.
-    invariant every fewer in 2..rounds {
-      every throw in throws { not wins_within(game, throw, fewer) }
+    invariant every fewer in 2..throws {
+      every throw in options { not wins_within(game, throw, fewer) }
     }
 
-    for at, throw in throws {
-      invariant every tried in throws[..at] { not wins_within(game, tried, rounds) }
+    deadline = deadline_for(game, game.thrower(), throws)
+    for at, throw in options {
+      invariant every tried in options[..at] { not wins_within(game, tried, throws) }
 
-      if search.wins_by(game.after(throw), game.thrower(), game.turns_taken + 2 * rounds - 1) {
+      if search.wins_by(game.after(throw), game.thrower(), deadline) {
         prove every others: Size { not loses_within(game, throw, others) } by {
           only_one_is_sure(
             game.after(throw),
             game.thrower(),
-            game.turns_taken + 2 * rounds - 1,
+            deadline,
             game.turns_taken + 2 * others,
           )
         }
 
-        return Advice { throw, prospect: :wins_within(rounds) }
+        return Advice { throw, prospect: :wins_within(throws) }
       }
     }
   }
@@ -244,49 +246,46 @@ fn attack(game: Game, throws: [Throw], sight: Size) -> Advice? {
 }
 
 // The first of these throws that puts off a sure loss for longest.
-fn defend(game: Game, throws: [Throw], sight: Size) -> Advice {
-  require throws.size > 0
-  require every throw in throws { game.allows(throw) }
-  claim throws.has(result.throw) and result.prospect is :open | :bleak
+fn defend(game: Game, options: [Throw], sight: Size) -> Advice {
+  require options.size > 0
+  require every throw in options { game.allows(throw) }
+  claim options.has(result.throw) and result.prospect is :open | :bleak
   claim if result.prospect == :open { not loses_within(game, result.throw, sight) }
   claim if result.prospect == :bleak {
-    every throw in throws { loses_within(game, throw, sight) }
+    every throw in options { loses_within(game, throw, sight) }
   }
 
-  claim every rounds in 0..=sight {
-    if loses_within(game, result.throw, rounds) {
-      every throw in throws { loses_within(game, throw, rounds) }
+  claim every throws in 0..=sight {
+    if loses_within(game, result.throw, throws) {
+      every throw in options { loses_within(game, throw, throws) }
     }
   }
 
   var search = Search()
-  for rounds in reverse 0..=sight {
+  for throws in reverse 0..=sight {
     // Every throw loses if it's given any longer, so the first to last this long lasts longest.
-    invariant every longer in rounds + 1..=sight {
-      every throw in throws { loses_within(game, throw, longer) }
+    invariant every longer in throws + 1..=sight {
+      every throw in options { loses_within(game, throw, longer) }
     }
 
-    for at, throw in throws {
-      invariant every tried in throws[..at] { loses_within(game, tried, rounds) }
+    deadline = deadline_for(game, game.thrower().other(), throws)
+    for at, throw in options {
+      invariant every tried in options[..at] { loses_within(game, tried, throws) }
 
-      if not search.wins_by(
-        game.after(throw),
-        game.thrower().other(),
-        game.turns_taken + 2 * rounds,
-      ) {
-        prove every fewer in 0..=rounds { not loses_within(game, throw, fewer) } by {
+      if not search.wins_by(game.after(throw), game.thrower().other(), deadline) {
+        prove every fewer in 0..=throws { not loses_within(game, throw, fewer) } by {
           stays_sure(
             game.after(throw),
             game.thrower().other(),
             game.turns_taken + 2 * fewer,
-            game.turns_taken + 2 * rounds,
+            deadline,
           )
         }
 
-        return Advice { throw, prospect: if rounds == sight { :open } else { :bleak } }
+        return Advice { throw, prospect: if throws == sight { :open } else { :bleak } }
       }
     }
   }
 
-  Advice { throw: throws[0], prospect: :bleak }
+  Advice { throw: options[0], prospect: :bleak }
 }

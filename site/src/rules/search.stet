@@ -61,6 +61,13 @@ pub proof fn only_one_is_sure(game: Game, child: Child, deadline: Int, others: I
   }
 }
 
+// The deadline that gives a child this many more throws, where a missed turn counts as one. The
+// children alternate, so that's two turns for each. But the thrower's first is this very turn, so
+// their last comes one turn sooner than the other child's.
+pub fn deadline_for(game: Game, child: Child, throws: Size) -> Int {
+  game.turns_taken + 2 * throws - if child == game.thrower() { 1 } else { 0 }
+}
+
 // A throw that settles one line of play usually settles its neighbors too. So a search remembers
 // the last such throw for each turn, and tries it first, which saves most of the work.
 pub type Search { hunches: Map<Int, Throw> }

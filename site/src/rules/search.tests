@@ -19,6 +19,14 @@ test "the search counts on ammunition that a cascade returns" {
   expect not search.wins_by(game, :second, 20)
 }
 
+test "a deadline falls just after a child's last throw, whoever is to throw" {
+  start = game_of([mine(:clog), mine(:flip_flop), theirs(:clog)])
+  expect [1, 2].map(throws => deadline_for(start, :first, throws)) == [1, 3]
+  expect [0, 1, 2].map(throws => deadline_for(start, :second, throws)) == [0, 2, 4]
+  next = start.after(Throw { shoe: 0, fork: b })
+  expect deadline_for(next, :second, 2) == 4 and deadline_for(next, :first, 2) == 5
+}
+
 test "the search agrees with a plain one" {
   game = Deal { species: :apple, pair_count: 1, seed: u32(each(0..12)) }.game()
   var search = Search()
