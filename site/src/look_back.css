@@ -31,8 +31,3 @@ button[aria-pressed="true"], button[aria-pressed="true"]:hover:enabled { color: 
   font-size: 0.9rem;
   line-height: 1.4;
 }
-
-@media (max-width: 699px), (max-height: 620px) {
-  .judgment, .telling { font-size: 0.82rem }
-  button { height: 40px; min-height: 0 }
-}

@@ -9,7 +9,7 @@ pub view LookBack(place: Size, turn: Turn) {
   <div class="stepper child-{turn.game.thrower().name}">
     <Step by_throws={-1}>"Previous"</Step>
     <h2 role="status">"Throw {place + 1} of {play.turns.size}"</h2>
-    // On a phone this takes the place of "Look back", and a quick tap on it is still meant.
+    // In a narrow window this takes the place of "Look back", and a quick tap on it is still meant.
     <Step id="next-throw" by_throws={1} data-allow-double-press="">"Next"</Step>
   </div>
   <div class="summary">

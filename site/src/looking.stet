@@ -29,7 +29,8 @@ pub fn start() {
   show_tree()
 }
 
-// On a phone, the button or the list that was pressed may be a scroll away from the tree.
+// In the stacked layout, the button or the list that was pressed may be a scroll away from the
+// tree.
 fn show_tree() { Window.scroll("html", 0, 0) }
 
 fn go_to(number: Size) {

@@ -1,4 +1,4 @@
-/* A phone has no room for "Copy link" beside the tree's name, so there it shares the title's row. */
+/* "Copy link" shares the title's row, unless layouts.css finds it room beside the tree's name. */
 .masthead { display: grid; grid-template-columns: minmax(0, 1fr) auto }
 .choices, .by-hand, .goal { grid-column: 1 / -1 }
 .copy-link { grid-area: 1 / 2; align-self: center; padding-inline: 6px; background: var(--sand); font-size: 0.75rem }
@@ -16,31 +16,3 @@
 .title { display: flex; align-items: center }
 .title h1 { flex: 1 }
 .title button { flex: none; width: 2rem; min-width: 0; padding: 0 }
-
-/* The card is too narrow for a long name beside the rival. */
-@media (min-width: 640px) and (min-aspect-ratio: 6 / 5) and (min-height: 481px) {
-  .title { grid-column: 1 / -1 }
-  .choices { grid-row: 2; flex-direction: column }
-  .choices button { flex: none; margin-right: calc(5rem + 8px) }
-  .copy-link { grid-row: 2; align-self: start; width: 5rem; margin-top: 8px; font-size: 0.85rem }
-}
-
-@media (max-width: 520px), (max-height: 480px) {
-  .copy-link { height: 32px; min-height: 0 }
-  .choices button { font-size: 0.85rem }
-  .choices button :global(svg:first-child) { display: none }
-  .choices select { padding-inline: 8px 26px }
-}
-
-@media (max-width: 520px) {
-  .goal { margin-top: 6px; font-size: 0.8rem }
-}
-
-@media (max-height: 480px) {
-  .goal { display: none }
-}
-
-/* A link to copy by hand would push a throw's warning out of a short card. */
-@media (max-height: 620px) {
-  .by-hand + .goal { display: none }
-}

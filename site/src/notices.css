@@ -18,8 +18,3 @@
   font-size: 0.8rem;
   line-height: 1.2;
 }
-
-@media (min-width: 700px) and (min-height: 481px) {
-  .notices { top: 18px }
-  .notices p { padding: 6px 12px; font-size: 1rem }
-}

@@ -70,42 +70,3 @@
 .look-back, .offer { flex: none }
 .tools button, .look-back, .offer { background: var(--sand) }
 .tools button:hover:enabled, .look-back:hover:enabled, .offer:hover { background: var(--edge) }
-
-@media (max-width: 699px), (max-height: 620px), (max-height: 860px) and (aspect-ratio < 6 / 5) {
-  .panel { gap: 8px }
-  .turn h2 { font-size: 1.15rem }
-  .hand button { height: 60px; font-size: 0.7rem }
-  .hand svg { height: 34px }
-  .outlook { min-height: 6.2rem; font-size: 0.82rem }
-
-  /* Over a story of one line, the warning would sink below the window. */
-  .stakes + p { align-content: center; min-height: 2lh }
-}
-
-/* At the usual text size a phone has room for one line of warning, even beside a scroll bar. */
-@media (min-width: 22.5em) and (max-width: 520px) {
-  .stakes { white-space: nowrap }
-}
-
-/* A phone's tools are off the screen, so the offer goes beside the headline, with the round
-   tucked under that. When a game is over, "Look back" goes there. */
-@media (max-width: 699px) {
-  .panel { position: relative }
-  .has-offer .turn { position: relative; top: -8px }
-  .has-offer .round { position: absolute; top: 100%; font-size: 0.7rem; line-height: 1 }
-
-  .has-offer .offer, .is-over .look-back {
-    position: absolute;
-    top: 6px;
-    right: 14px;
-    height: 32px;
-    min-height: 0;
-    padding-inline: 8px;
-    font-size: 0.82rem;
-  }
-}
-
-/* On its side, a phone's panel has less padding above the shoes. */
-@media (min-width: 640px) and (max-height: 480px) {
-  .has-offer .offer, .is-over .look-back { top: 2px }
-}

@@ -89,7 +89,7 @@ view Outlook() {
     if hinting.hint == :wanted {
       <p class="muted">"Searching the cascades…"</p>
     } else if aiming.aim is some(throw) {
-      // This comes first, since a phone may have room for no more.
+      // This comes first, since a small window may have room for no more.
       if play.voice.stakes(play.game, throw) is some(stakes) {
         <strong class="stakes">{stakes}</strong>
       }

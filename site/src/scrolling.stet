@@ -37,7 +37,7 @@ fn current_row() -> (Element, Element)? {
   (list, try list.query_selector("[aria-current=true]"))
 }
 
-// `Window.scroll_into_view` would scroll the panel or a phone's page too, and so move Next.
+// `Window.scroll_into_view` would scroll the panel or a stacked page too, and so move Next.
 fn show_current() {
   (list, row) = current_row() else return
   (frame, box) = (list.get_bounding_client_rect(), row.get_bounding_client_rect())

@@ -18,8 +18,3 @@ text { text-anchor: middle; font-weight: 700 }
 .full .gauge { fill: #ffc53d }
 .over .gauge { fill: var(--strain) }
 .over .load { fill: #fff }
-
-/* The whole tree is small on a phone, but its numbers have to stay easy to read. */
-@media (max-width: 520px), (max-width: 699px) and (max-height: 620px) {
-  .tag { scale: 1.18 }
-}
