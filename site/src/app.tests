@@ -1,5 +1,6 @@
+// Whole games.
 import test_tabs
-import ./helpers { first_loads, hand, headline, loads, open_game, throw }
+import ./helpers { diary, first_loads, fork, hand, headline, loads, open_game, pick, tag, throw }
 
 with test_tabs
 
@@ -24,6 +25,27 @@ test "two cascades bring down a pair, and win" {
   expect headline(tab) == "Red wins!" and hand(tab).is_empty()
   tab.click("Start over")
   expect loads(tab) == first_loads
+}
+
+test "the example game in README.md goes just as it's shown" {
+  tab = open_game()
+  expect tab.is_visible("1. Windfall") and tag(tab, 'G') == "4/5"
+  for letter in "GF".chars {
+    expect tab.name_of(fork(letter)).contains("holds a red sneaker")
+  }
+
+  throw(tab, "clog", 'G')
+  throw(tab, "flip-flop", 'D')
+  expect diary(tab) == [
+    "Blue’s flip-flop lands on D. Nothing dips.",
+    "Red’s clog lands on G. Branch G dips, then B. Red gets back a clog and a sneaker.",
+  ]
+  pick(tab, "skate")
+  tab.hover(fork('F'))
+  expect tab.is_visible("That’s a pair. This throw wins!")
+  throw(tab, "skate", 'F')
+  expect diary(tab)[0].contains("Branch F dips, then A. Red gets back a sneaker")
+  expect headline(tab) == "Red wins!"
 }
 
 test "nothing that a person might do at random breaks it" {
